@@ -1,0 +1,21 @@
+# Notes
+
+## Open questions about the spec
+- **Who is canceled when several queries tie for the most blocks?** The one that started last, since
+  it has probably done the least work.
+- **Should a write that can never fit cancel other queries first?** Today it can. A write takes its
+  blocks one at a time, just as the same bytes would in small writes, and each time that none is
+  free, the query holding the most at that moment is canceled. Canceling the writer up front would
+  spare the others, but it might not be the query holding the most.
+- **Has a reader passed a partly filled block once it has read all that's in it?** Only when the file
+  is finished. Until then the writer may add to that block, so the file keeps it.
+
+## Rules that must always hold
+1. Each reader receives exactly the bytes written, in order.
+2. A block is recycled only after every declared reader has passed it or closed, or its query is
+   canceled or ended.
+3. A block is free as soon as its last reader has passed it or closed, so a merge needs little more
+   space than its data.
+4. Canceling a query frees everything that it owns, and nothing of any other query's.
+5. A query is canceled for space only when no block is free, and it's the one holding the most.
+6. A canceled query's readers get a failure, and never what looks like the end of the file.
