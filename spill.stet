@@ -1,0 +1,138 @@
+// One temporary file: the blocks that it still holds, and where each of its readers has got to.
+//
+// Each block counts the readers that are in it. Readers only move forward, so the oldest block has
+// been passed by everyone once its count is zero, and nothing has to search for the slowest reader.
+
+import ./device { Block, Device }
+
+// A block of the file, with the number of bytes and of readers that are in it.
+type Held { block: Block, size: Size, readers: Size }
+
+// A reader's place. The index counts blocks from the start of the file, even recycled ones.
+type Cursor { index: Size, offset: Size }
+
+pub type Spill {
+  held: Deque<Held> = Deque(),
+  recycled: Size = 0,      // How many blocks came before those in `held`.
+  cursors: List<Cursor?>,  // A reader that has closed has none.
+  open_readers: Size,
+  caught_up: Size,  // How many readers have passed every block, and will start on the next one.
+  pub readonly is_finished: Bool = false,
+}
+
+// What a read found.
+pub type Read =
+  | bytes(Size)  // This many bytes are now at the start of the buffer.
+  | not_yet      // The reader has had all that's been written, but the file isn't finished.
+  | end
+
+pub fn Spill.new(readers: Size) -> Spill {
+  Spill {
+    cursors: List.filled(readers, some(Cursor { index: 0, offset: 0 })),
+    open_readers: readers,
+    caught_up: readers,
+  }
+}
+
+pub fn Spill.blocks_held(self) -> Size { @held.size }
+
+pub fn Spill.is_open(self, reader: Size) -> Bool {
+  reader < @cursors.size and @cursors[reader] is not none
+}
+
+// Whether nobody can write to the file or read it any more.
+pub fn Spill.is_spent(self) -> Bool { @is_finished and @open_readers == 0 }
+
+// Appends as many of the bytes as the device has room for, and returns how many that was.
+pub fn Spill.append(edit self, edit device: Device, bytes: [u8]) -> Size {
+  require not @is_finished
+
+  // Nobody is left to read them, so they needn't be stored.
+  if @open_readers == 0 { return bytes.size }
+
+  var done = 0
+  while done < bytes.size {
+    if @held.is_empty() or @held[@held.size - 1].size == device.block_size {
+      block = device.allocate() else break
+      @held.push_back(Held { block, size: 0, readers: replace(edit @caught_up, 0) })
+    }
+
+    edit last = @held[@held.size - 1]
+    count = min(device.block_size - last.size, bytes.size - done)
+    device.write(last.block, last.size, bytes[done..done + count])
+    last.size += count
+    done += count
+  }
+
+  done
+}
+
+// Ends the file. Its last block can't grow now, so whoever has read all of it has passed it.
+pub fn Spill.finish(edit self, edit device: Device) {
+  @is_finished = true
+  for reader in 0..@cursors.size {
+    cursor = @cursors[reader] else continue
+    if @held.get(cursor.index - @recycled)?.size == cursor.offset {
+      @pass_block(edit device, reader, cursor.index)
+    }
+  }
+}
+
+// Fills as much of the buffer as it can with the reader's next bytes.
+pub fn Spill.read(edit self, edit device: Device, reader: Size, edit buffer: [u8]) -> Read {
+  require @is_open(reader)
+
+  var done = 0
+  loop {
+    edit cursor = @cursors[reader] else panic("reading doesn't close a reader")
+    Held { block, size, .. } = @held.get(cursor.index - @recycled) else break
+    if cursor.offset == size { break }
+
+    count = min(size - cursor.offset, buffer.size - done)
+    device.read(block, cursor.offset, edit buffer[done..done + count])
+    cursor.offset += count
+    done += count
+    if cursor.offset == size and (size == device.block_size or @is_finished) {
+      @pass_block(edit device, reader, cursor.index)
+    }
+
+    if done == buffer.size { return :bytes(done) }
+  }
+
+  if done > 0 { :bytes(done) } else if @is_finished { :end } else { :not_yet }
+}
+
+// Closes a reader, so that no block waits for it. It does nothing if the reader is closed.
+pub fn Spill.close(edit self, edit device: Device, reader: Size) {
+  if reader >= @cursors.size { return }
+  cursor = @cursors[reader].take() else return
+  @open_readers -= 1
+  @readers_in(cursor.index) -= 1
+  @recycle_passed(edit device)
+}
+
+// Gives every block back, whoever has yet to read it.
+pub fn Spill.discard(take self, edit device: Device) {
+  for held in @held { device.recycle(held.block) }
+}
+
+// Moves a reader from the block with this index to the start of the next.
+fn Spill.pass_block(edit self, edit device: Device, reader: Size, index: Size) {
+  @cursors[reader] = Cursor { index: index + 1, offset: 0 }
+  @readers_in(index) -= 1
+  @readers_in(index + 1) += 1
+  @recycle_passed(edit device)
+}
+
+// The count of the readers whose cursors have this index.
+fn Spill.readers_in(self, index: Size) -> edit Size {
+  if index - @recycled == @held.size { @caught_up } else { @held[index - @recycled].readers }
+}
+
+fn Spill.recycle_passed(edit self, edit device: Device) {
+  while @held.first() is some(oldest) and oldest.readers == 0 {
+    device.recycle(oldest.block)
+    @held.pop_front()
+    @recycled += 1
+  }
+}
