@@ -1,0 +1,215 @@
+// Compares the package with a plain model that's written from the spec. The model keeps every byte
+// for ever, moves one byte at a time, and works out which blocks are needed whenever it's asked.
+
+import random
+import scratch { Error, File, FileSystem, Query, Read, Status }
+
+// A reader's position is a count of bytes, or none once it has closed.
+data ModelFile {
+  query: Size,
+  bytes: List<u8> = [],
+  positions: List<Int?>,
+  is_finished: Bool = false,
+}
+
+data Model {
+  block_size: Size,
+  block_count: Size,
+  statuses: List<Status> = [],
+  files: List<ModelFile> = [],
+  peak: Int = 0,
+}
+
+// A block is needed until every reader has passed its end or closed.
+fn Model.blocks_needed(self, file: ModelFile) -> Int {
+  slowest = file.positions.filter_map(position => position).min() else return 0
+  if @statuses[file.query] != :running { return 0 }
+  if file.is_finished and slowest == file.bytes.size { return 0 }
+  file.bytes.size.ceil_div(@block_size) - slowest / @block_size
+}
+
+fn Model.held(self, query: Size) -> Int {
+  @files.sum(file => if file.query == query { @blocks_needed(file) } else { 0 })
+}
+
+fn Model.used(self) -> Int { @files.sum(file => @blocks_needed(file)) }
+
+table refusal(status: Status) -> Error? {
+  :running      => none
+  :canceled     => :canceled
+  :out_of_space => :out_of_space
+  :ended        => :query_ended
+}
+
+fn Model.check_running(self, query: Size) {
+  if refusal(@statuses[query]) is some(error) { fail error }
+}
+
+fn Model.write(edit self, file: Size, bytes: [u8]) {
+  @check_running(@files[file].query)
+  if @files[file].is_finished { fail Error.file_finished }
+
+  for byte in bytes {
+    needs_block = @files[file].bytes.size % @block_size == 0
+      and @files[file].positions.any(position => position is not none)
+    if needs_block and @used() == @block_count {
+      var victim = 0
+      for query in 0..@statuses.size {
+        if @held(query) >= @held(victim) { victim = query }
+      }
+
+      @statuses[victim] = :out_of_space
+      @check_running(@files[file].query)
+    }
+
+    @files[file].bytes.push(byte)
+    if needs_block { @peak = max(@peak, @used()) }
+  }
+}
+
+fn Model.read(edit self, file: Size, reader: Size, edit buffer: [u8]) -> Read {
+  @check_running(@files[file].query)
+  edit source = @files[file]
+  start = source.positions[reader] else fail Error.reader_closed
+  if start == source.bytes.size {
+    return if source.is_finished { :end } else { :not_yet }
+  }
+
+  count = min(buffer.size, source.bytes.size - start)
+  for i in 0..count { buffer[i] = source.bytes[start + i] }
+  source.positions[reader] = start + count
+  :bytes(count)
+}
+
+type Readers = Size where it <= 3
+type Length = Size where it <= 12
+type BlockSize = Size where 1 <= it <= 5
+type BlockCount = Size where 1 <= it <= 12
+
+// A u8 picks one of the handles made so far, counting back from the newest, even if it's stale.
+type Step =
+  | start
+  | cancel(u8)
+  | end(u8)
+  | create(u8, Readers)
+  | write(u8, Length)
+  | finish(u8)
+  | read(u8, u8, Length)
+  | close(u8, u8)
+
+fn picked(pick: u8, count: Size) -> Size? {
+  if count == 0 { none } else { count - 1 - Int(pick) % count }
+}
+
+type Outcome = done | found(Read) | failed(Error)
+
+fn outcome(call: fn() fails Error) -> Outcome {
+  call() catch error { return :failed(error) }
+  :done
+}
+
+// The real file system and the model, side by side.
+type Pair {
+  real: FileSystem,
+  model: Model,
+  queries: List<Query> = [],
+  files: List<File> = [],
+  rng: random.Rng = random.new(1),
+}
+
+fn Pair.new(block_size: BlockSize, block_count: BlockCount) -> Pair {
+  Pair { real: FileSystem.new(block_size, block_count), model: Model { block_size, block_count } }
+}
+
+fn Pair.apply(edit self, step: Step) {
+  match step {
+    :start => {
+      @queries.push(@real.start_query())
+      @model.statuses.push(:running)
+    }
+    :cancel(pick) => {
+      query = picked(pick, @queries.size) else return
+      @real.cancel(@queries[query])
+      if @model.statuses[query] == :running { @model.statuses[query] = :canceled }
+    }
+    :end(pick) => {
+      query = picked(pick, @queries.size) else return
+      @real.end_query(@queries[query])
+      @model.statuses[query] = :ended
+    }
+    :create(pick, readers) => {
+      query = picked(pick, @queries.size) else return
+      expect outcome(() => @files.push(@real.create(@queries[query], readers))) == outcome(() => {
+        @model.check_running(query)
+        @model.files.push(ModelFile { query, positions: List.filled(readers, some(0)) })
+      })
+    }
+    :write(pick, length) => {
+      file = picked(pick, @files.size) else return
+      bytes = @rng.bytes(length)
+      expect outcome(() => @real.write(@files[file], bytes))
+        == outcome(() => @model.write(file, bytes))
+    }
+    :finish(pick) => {
+      file = picked(pick, @files.size) else return
+      expect outcome(() => @real.finish(@files[file])) == outcome(() => {
+        @model.check_running(@model.files[file].query)
+        @model.files[file].is_finished = true
+      })
+    }
+    :read(pick, number, length) => {
+      file = picked(pick, @files.size) else return
+      reader = picked(number, @files[file].readers) else return
+      var got = List.filled(length, u8(0)), wanted = List.filled(length, u8(0))
+      real = Outcome.found(@real.read(@files[file].reader(reader), edit got)) catch e { :failed(e) }
+      model = Outcome.found(@model.read(file, reader, edit wanted)) catch e { :failed(e) }
+      expect real == model and got == wanted
+    }
+    :close(pick, number) => {
+      file = picked(pick, @files.size) else return
+      reader = picked(number, @files[file].readers) else return
+      @real.close(@files[file].reader(reader))
+      @model.files[file].positions[reader] = none
+    }
+  }
+}
+
+fn Pair.run(edit self, steps: [Step]) {
+  for step in steps {
+    @apply(step)
+    expect @real.blocks_used() == @model.used() and @real.peak_blocks_used() == @model.peak
+    for number, query in @queries {
+      expect @real.status(query) == @model.statuses[number]
+      expect @real.blocks_held(query) == @model.held(number)
+    }
+  }
+
+  for query in @queries { @real.end_query(query) }
+  expect @real.blocks_used() == 0
+}
+
+test "any calls give what the model gives" (size: BlockSize, count: BlockCount, steps: List<Step>) {
+  var pair = Pair.new(size, count)
+  pair.run([Step.start, :create(0, 1), :start, :create(0, 2)] + steps)
+}
+
+// Generated lists cancel and close so often that the device seldom fills. These steps are mostly
+// writes and reads of the newest few files.
+fn busy_step(edit rng: random.Rng) -> Step {
+  (query, file, reader) = (u8(rng.below(3)), u8(rng.below(4)), u8(rng.below(3)))
+  match rng.below(100) {
+    0..=5 => :start
+    6 => :cancel(query)
+    7 => :end(query)
+    8..=19 => :create(query, rng.below(4))
+    20..=49 => :write(file, rng.below(13))
+    50..=54 => :finish(file)
+    55..=59 => :close(file, reader)
+    else => :read(file, reader, rng.below(13))
+  }
+}
+
+test "a long, busy run gives what the model gives" (size: BlockSize, count: BlockCount, seed: u32) {
+  var pair = Pair.new(size, count), rng = random.new(seed)
+  pair.run(List.filled_by(250, _ => busy_step(edit rng)))
+}
