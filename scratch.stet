@@ -147,7 +147,7 @@ fn workspace_of(queries: IdMap<Entry>, query: Query) -> edit Workspace fails Err
     :running => entry.workspace
     :canceled => fail Error.canceled
     :out_of_space => fail Error.out_of_space
-    :ended => fail Error.query_ended
+    :ended => panic("an ended query has no entry")
   }
 }
 
