@@ -1,0 +1,98 @@
+// Runs the package at a real size, checks what comes back, and prints how long each load takes.
+
+import random
+import scratch { FileSystem }
+import ../demo/sort
+
+const block_size = 4096
+
+fn ensure(is_true: Bool, what: Str) {
+  if not is_true { panic("it isn't so that {what}") }
+}
+
+// Writes a file in records that each start with their number, and reads it with every reader.
+fn stream(edit files: FileSystem, record_size: Size, records: Size, readers: Size) {
+  query = files.start_query()
+  file = files.create(query, readers)
+  var record = List.filled(record_size, u8(0))
+  for number in 0..records {
+    record.store_le64(0, u64(number))
+    files.write(file, record)
+  }
+
+  files.finish(file)
+  for index in 0..readers {
+    reader = file.reader(index)
+    for number in 0..records {
+      ensure(files.read(reader, edit record) == :bytes(record_size), "a whole record is read")
+      ensure(record.load_le64(0) == u64(number), "the records are in order")
+    }
+  }
+
+  ensure(files.blocks_used() == 0, "a file that's been read has vanished")
+  files.end_query(query)
+}
+
+fn merge(run_count: Size, run_size: Size) {
+  data_blocks = run_count * run_size * 8 / block_size
+  var files = FileSystem.new(block_size, data_blocks + run_count), rng = random.new(1)
+  var written: u64 = 0
+  query = files.start_query()
+  runs = List.filled_by(run_count, _ => {
+    batch = List.filled_by(run_size, _ => rng.next())
+    for number in batch { written = written +% number }
+    sort.spill_run(edit files, query, batch)
+  })
+
+  output = sort.merge(edit files, query, runs).reader()
+  var previous: u64 = 0, read_back: u64 = 0
+  while sort.next_number(edit files, output) is some(number) {
+    ensure(previous <= number, "the output is sorted")
+    previous = number
+    read_back = read_back +% number
+  }
+
+  ensure(read_back == written, "the output has the numbers that went in")
+  Console.print("the merge peaked at {files.peak_blocks_used()} blocks, for {data_blocks} of data")
+}
+
+fn small_files(count: Size) {
+  var files = FileSystem.new(block_size, 1), buffer = [u8(0); 3]
+  query = files.start_query()
+  for _ in 0..count {
+    file = files.create(query)
+    files.write(file, "row")
+    files.finish(file)
+    ensure(files.read(file.reader(), edit buffer) == :bytes(3), "a small file is read")
+    files.close(file.reader())
+  }
+}
+
+// Keeps a device full of queries with one block each, so that every newcomer has another canceled.
+fn crowd(count: Size) {
+  var files = FileSystem.new(16, count)
+  queries = List.filled_by(2 * count, _ => {
+    query = files.start_query()
+    files.write(files.create(query), "row")
+    query
+  })
+
+  ensure(queries.count(query => files.status(query) == :running) == count, "half are canceled")
+}
+
+fn timed<E>(name: Str, load: fn() fails E) fails E {
+  start = Clock.monotonic()
+  load()
+  Console.print("{name}: {(Clock.monotonic() - start).ms()} ms")
+}
+
+fn main() {
+  var files = FileSystem.new(block_size, (1 << 30) / block_size)
+  timed("1 GiB in 64 KiB records, on a new device", () => stream(edit files, 1 << 16, 1 << 14, 1))
+  timed("1 GiB in 64 KiB records", () => stream(edit files, 1 << 16, 1 << 14, 1))
+  timed("1 GiB in 16-byte records", () => stream(edit files, 16, 1 << 26, 1))
+  timed("64 KiB for 100,000 readers", () => stream(edit files, 1 << 12, 16, 100_000))
+  timed("sorting 128 MiB in 64 runs", () => merge(64, 1 << 18))
+  timed("a million small files", () => small_files(1_000_000))
+  timed("10,000 cancels among 20,000 queries", () => crowd(10_000))
+}
