@@ -1,0 +1,52 @@
+// Several queries use one file system from different cores, in every order that a simulation finds.
+
+import cores
+import scratch { FileSystem, Query }
+
+locked port Spills = FileSystem { start_query, cancel, create, write, finish, read, blocks_used }
+
+type Ending = complete | canceled | out_of_space
+
+// Spills `size` bytes that no other job writes, and reads them back.
+fn run_job(query: Query, job: Size, size: Size) -> Ending {
+  bytes = List.filled_by(size, i => u8(job * 50 + i))
+  var seen = List<u8>(), buffer = [u8(0); 3]
+  {
+    file = Spills.create(query, 1)
+    for piece in bytes.chunks(3) { Spills.write(file, piece) }
+    Spills.finish(file)
+    while Spills.read(file.reader(), edit buffer) is :bytes(count) { seen.extend(buffer[..count]) }
+  } catch error {
+    expect bytes.starts_with(seen) and error is :canceled | :out_of_space
+    return if error == :canceled { :canceled } else { :out_of_space }
+  }
+
+  expect seen == bytes
+  :complete
+}
+
+test "small queries always survive beside one that overflows the device" {
+  simulate(only: [], () => with Spills = FileSystem.new(2, 10) {
+    // The small ones hold at most 3 blocks each, so the large one holds more when all 10 are used.
+    endings = cores.map([(0, 6), (1, 21), (2, 5)], ((job, size)) => {
+      run_job(Spills.start_query(), job, size)
+    })
+
+    expect endings == [Ending.complete, :out_of_space, :complete]
+    expect Spills.blocks_used() == 0
+  })
+}
+
+test "a cancel from another core fails its own query or comes too late, and spares the other" {
+  simulate(only: [], () => with Spills = FileSystem.new(2, 10) {
+    queries = [Spills.start_query(), Spills.start_query()]
+    endings = cores.map([0, 1, 2], job => {
+      if job < 2 { return some(run_job(queries[job], job, 9)) }
+      Spills.cancel(queries[0])
+      none
+    })
+
+    expect endings[0] is some(:complete) | some(:canceled)
+    expect endings[1] == :complete and Spills.blocks_used() == 0
+  })
+}
