@@ -20,6 +20,11 @@ pub type Device {
   // The block that was freed last is reused first, while it's still in the processor's cache.
   free: List<Block> = [],
 }
+  claim @used == @in_use.count(is_used => is_used) and @used <= @peak <= @block_count
+  claim every block in @free { block < @in_use.size and not @in_use[block] }
+  claim every j in 0..@free.size {
+    every i in 0..j { @free[i] != @free[j] }
+  }
 
 pub fn Device.new(block_size: Positive, block_count: Positive) -> Device {
   Device { block_size, block_count }
@@ -29,6 +34,17 @@ pub fn Device.is_allocated(self, block: Block) -> Bool { block < @in_use.size an
 
 // Returns a block that nobody is using, or none if the device is full.
 pub fn Device.allocate(edit self) -> Block? {
+  claim (result is none) == (old @used == @block_count)
+  claim if result is some(block) {
+    not (old self).is_allocated(block) and @is_allocated(block) and @used == old @used + 1
+  } else {
+    identical(self, old self)
+  }
+
+  claim every other: Block {
+    result == other or @is_allocated(other) == (old self).is_allocated(other)
+  }
+
   if @used == @block_count { return none }
 
   block = @free.pop() else {
@@ -45,6 +61,10 @@ pub fn Device.allocate(edit self) -> Block? {
 
 pub fn Device.recycle(edit self, block: Block) {
   require @is_allocated(block)
+  claim @used == old @used - 1
+  claim every other: Block {
+    @is_allocated(other) == (other != block and (old self).is_allocated(other))
+  }
 
   @in_use[block] = false
   @free.push(block)
