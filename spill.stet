@@ -19,6 +19,27 @@ pub type Spill {
   caught_up: Size,  // How many readers have passed every block, and will start on the next one.
   pub readonly is_finished: Bool = false,
 }
+  // No open reader is in or before a recycled block.
+  claim every place in @cursors {
+    if place is some(cursor) { @recycled <= cursor.index <= @recycled + @held.size }
+  }
+  // The counts agree with the cursors.
+  claim every i in 0..@held.size { @held[i].readers == cursors_at(@cursors, @recycled + i) }
+  claim @caught_up == cursors_at(@cursors, @recycled + @held.size)
+  claim @open_readers == @cursors.count(place => place is not none)
+  // No block is kept behind the slowest reader.
+  claim every pub method {
+    if (old self).is_trimmed() { @is_trimmed() }
+  }
+
+spec fn cursors_at(cursors: [Cursor?], index: Int) -> Int {
+  cursors.count(place => place is some(cursor) and cursor.index == index)
+}
+
+// Whether the oldest block that's held, if any, has an open reader in it.
+pub spec fn Spill.is_trimmed(self) -> Bool {
+  @held.size == 0 or cursors_at(@cursors, @recycled) > 0
+}
 
 // What a read found.
 pub type Read =
@@ -27,6 +48,8 @@ pub type Read =
   | end
 
 pub fn Spill.new(readers: Size) -> Spill {
+  claim result.blocks_held() == 0
+
   Spill {
     cursors: List.filled(readers, some(Cursor { index: 0, offset: 0 })),
     open_readers: readers,
@@ -41,11 +64,17 @@ pub fn Spill.is_open(self, reader: Size) -> Bool {
 }
 
 // Whether nobody can write to the file or read it any more.
-pub fn Spill.is_spent(self) -> Bool { @is_finished and @open_readers == 0 }
+pub fn Spill.is_spent(self) -> Bool {
+  claim if result and @is_trimmed() { @blocks_held() == 0 }
+
+  @is_finished and @open_readers == 0
+}
 
 // Appends as many of the bytes as the device has room for, and returns how many that was.
 pub fn Spill.append(edit self, edit device: Device, bytes: [u8]) -> Size {
   require not @is_finished
+  claim result == bytes.size or (result < bytes.size and device.used == device.block_count)
+  claim device.used - @blocks_held() == old device.used - (old self).blocks_held()
 
   // Nobody is left to read them, so they needn't be stored.
   if @open_readers == 0 { return bytes.size }
@@ -69,11 +98,13 @@ pub fn Spill.append(edit self, edit device: Device, bytes: [u8]) -> Size {
 
 // Ends the file. Its last block can't grow now, so whoever has read all of it has passed it.
 pub fn Spill.finish(edit self, edit device: Device) {
+  claim device.used - @blocks_held() == old device.used - (old self).blocks_held()
+
   @is_finished = true
   for reader in 0..@cursors.size {
     cursor = @cursors[reader] else continue
     if @held.get(cursor.index - @recycled)?.size == cursor.offset {
-      @pass_block(edit device, reader, cursor.index)
+      @pass_block(edit device, reader)
     }
   }
 }
@@ -81,6 +112,7 @@ pub fn Spill.finish(edit self, edit device: Device) {
 // Fills as much of the buffer as it can with the reader's next bytes.
 pub fn Spill.read(edit self, edit device: Device, reader: Size, edit buffer: [u8]) -> Read {
   require @is_open(reader)
+  claim device.used - @blocks_held() == old device.used - (old self).blocks_held()
 
   var done = 0
   loop {
@@ -93,7 +125,7 @@ pub fn Spill.read(edit self, edit device: Device, reader: Size, edit buffer: [u8
     cursor.offset += count
     done += count
     if cursor.offset == size and (size == device.block_size or @is_finished) {
-      @pass_block(edit device, reader, cursor.index)
+      @pass_block(edit device, reader)
     }
 
     if done == buffer.size { return :bytes(done) }
@@ -104,6 +136,12 @@ pub fn Spill.read(edit self, edit device: Device, reader: Size, edit buffer: [u8
 
 // Closes a reader, so that no block waits for it. It does nothing if the reader is closed.
 pub fn Spill.close(edit self, edit device: Device, reader: Size) {
+  claim every other: Size {
+    @is_open(other) == (other != reader and (old self).is_open(other))
+  }
+
+  claim device.used - @blocks_held() == old device.used - (old self).blocks_held()
+
   if reader >= @cursors.size { return }
   cursor = @cursors[reader].take() else return
   @open_readers -= 1
@@ -113,11 +151,21 @@ pub fn Spill.close(edit self, edit device: Device, reader: Size) {
 
 // Gives every block back, whoever has yet to read it.
 pub fn Spill.discard(take self, edit device: Device) {
+  claim device.used == old device.used - (old self).blocks_held()
+
   for held in @held { device.recycle(held.block) }
 }
 
-// Moves a reader from the block with this index to the start of the next.
-fn Spill.pass_block(edit self, edit device: Device, reader: Size, index: Size) {
+// Moves a reader to the start of the next block.
+fn Spill.pass_block(edit self, edit device: Device, reader: Size) {
+  // A reader leaves a block only when it has had every byte that the block will ever hold.
+  proved require reader < @cursors.size
+    and @cursors[reader] is some(cursor)
+    and @held.get(cursor.index - @recycled) is some(held)
+    and cursor.offset == held.size
+    and (held.size == device.block_size or @is_finished)
+
+  Cursor { index, .. } = @cursors[reader] else panic("only an open reader moves")
   @cursors[reader] = Cursor { index: index + 1, offset: 0 }
   @readers_in(index) -= 1
   @readers_in(index + 1) += 1

@@ -10,6 +10,8 @@ import ./spill { Read, Spill }
 pub type FileId = Id<Spill>
 
 pub type Workspace { files: IdMap<Spill> = IdMap.new(), pub readonly blocks_held: Size = 0 }
+  claim @blocks_held == @files.values.sum(file => file.blocks_held())
+  claim every file in @files.values { file.is_trimmed() }
 
 pub fn Workspace.new() -> Workspace { Workspace {} }
 
@@ -17,6 +19,9 @@ pub fn Workspace.create(edit self, readers: Size) -> FileId { @files.add(Spill.n
 
 // Returns how many of the bytes the device had room for, or none if the file is finished.
 pub fn Workspace.append(edit self, edit device: Device, id: FileId, bytes: [u8]) -> Size? {
+  claim if result is some(count) and count != bytes.size { device.used == device.block_count }
+  claim device.used - @blocks_held == old device.used - old @blocks_held
+
   edit file = try @files.get(id)
   if file.is_finished { return none }
 
@@ -27,6 +32,8 @@ pub fn Workspace.append(edit self, edit device: Device, id: FileId, bytes: [u8])
 }
 
 pub fn Workspace.finish(edit self, edit device: Device, id: FileId) {
+  claim device.used - @blocks_held == old device.used - old @blocks_held
+
   edit file = @files.get(id) else return
   before = file.blocks_held()
   file.finish(edit device)
@@ -42,6 +49,8 @@ pub fn Workspace.read(
   reader: Size,
   edit buffer: [u8],
 ) -> Read? {
+  claim device.used - @blocks_held == old device.used - old @blocks_held
+
   edit file = try @files.get(id)
   if not file.is_open(reader) { return none }
 
@@ -52,6 +61,8 @@ pub fn Workspace.read(
 }
 
 pub fn Workspace.close(edit self, edit device: Device, id: FileId, reader: Size) {
+  claim device.used - @blocks_held == old device.used - old @blocks_held
+
   edit file = @files.get(id) else return
   before = file.blocks_held()
   file.close(edit device, reader)
@@ -61,5 +72,11 @@ pub fn Workspace.close(edit self, edit device: Device, id: FileId, reader: Size)
 
 // Gives back every block of every file.
 pub fn Workspace.discard(take self, edit device: Device) {
-  for file in @files.values { file.discard(edit device) }
+  claim device.used == old device.used - old @blocks_held
+
+  for at, file in @files.values {
+    invariant device.used == old device.used - @files.values[..at].sum(done => done.blocks_held())
+
+    file.discard(edit device)
+  }
 }
