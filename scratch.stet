@@ -53,6 +53,11 @@ pub unique type FileSystem {
   queries: IdMap<Entry> = IdMap.new(),
   queries_started: Size = 0,
 }
+  // No block is lost: those in use are as many as the queries hold.
+  claim @device.used == @queries.values.sum(entry => entry.workspace.blocks_held)
+  claim every entry in @queries.values {
+    entry.status == :running or entry.workspace.blocks_held == 0
+  }
 
 // Makes an empty file system, on a device with this many blocks of this many bytes.
 pub fn FileSystem.new(block_size: Positive, block_count: Positive) -> FileSystem {
@@ -83,11 +88,17 @@ pub fn FileSystem.start_query(edit self) -> Query {
 
 // Drops all of a running query's files. Whatever it tries next fails with `:canceled`.
 pub fn FileSystem.cancel(edit self, query: Query) {
+  claim @status(query)
+    == if (old self).status(query) == :running { :canceled } else { (old self).status(query) }
+  claim @dropped_only(query, old self)
+
   if @status(query) == :running { @stop(query, :canceled) }
 }
 
 // Drops any files that the query still has, and forgets it.
 pub fn FileSystem.end_query(edit self, query: Query) {
+  claim @status(query) == :ended and @dropped_only(query, old self)
+
   entry = @queries.remove(query.id) else return
   entry.workspace.discard(edit @device)
 }
@@ -110,8 +121,21 @@ pub fn File.reader(self, number: Size = 0) -> Reader {
 // Appends all of the bytes. Each time that it needs a block and none is free, it cancels the query
 // holding the most. If that's the file's own query, it fails with `:out_of_space`.
 pub fn FileSystem.write(edit self, file: File, bytes: [u8]) fails Error {
+  // A query that has nothing on the device never pays for another's spills.
+  claim every other: Query {
+    if other != file.query and (old self).blocks_held(other) == 0 {
+      @status(other) == (old self).status(other)
+    }
+  }
+
   var rest = bytes
   loop {
+    invariant every other: Query {
+      if other != file.query and (old self).blocks_held(other) == 0 {
+        @blocks_held(other) == 0 and @status(other) == (old self).status(other)
+      }
+    }
+
     edit workspace = workspace_of(edit @queries, file.query)
     count = workspace.append(edit @device, file.id, rest) else fail Error.file_finished
     if count == rest.size { return }
@@ -129,6 +153,9 @@ pub fn FileSystem.finish(edit self, file: File) fails Error {
 
 // Copies the reader's next bytes to the buffer. It fills the buffer unless there are too few.
 pub fn FileSystem.read(edit self, reader: Reader, edit buffer: [u8]) -> Read fails Error {
+  // A file that was dropped never seems to have ended.
+  claim if (old self).status(reader.query) != :running { fails }
+
   edit workspace = workspace_of(edit @queries, reader.query)
   workspace.read(edit @device, reader.file, reader.number, edit buffer)
     else fail Error.reader_closed
@@ -159,7 +186,22 @@ fn FileSystem.largest_query(self) -> Query {
 }
 
 fn FileSystem.stop(edit self, query: Query, status: Status) {
+  proved require if status == :out_of_space {
+    @blocks_used() == @block_count()
+      and every other: Query { @blocks_held(other) <= @blocks_held(query) }
+  }
+
   edit entry = @queries.at(query.id)
   entry.status = status
   replace(edit entry.workspace, Workspace.new()).discard(edit @device)
+}
+
+// Whether all of one query's blocks have been freed since `before`, and every other query is as it
+// was.
+spec fn FileSystem.dropped_only(self, query: Query, before: FileSystem) -> Bool {
+  @blocks_held(query) == 0
+    and @blocks_used() == before.blocks_used() - before.blocks_held(query)
+    and every other: Query {
+      other == query or identical(@queries.get(other.id), before.queries.get(other.id))
+    }
 }

@@ -61,6 +61,7 @@ pub fn Workspace.read(
 }
 
 pub fn Workspace.close(edit self, edit device: Device, id: FileId, reader: Size) {
+  claim @blocks_held <= old @blocks_held
   claim device.used - @blocks_held == old device.used - old @blocks_held
 
   edit file = @files.get(id) else return
