@@ -19,3 +19,11 @@
 4. Canceling a query frees everything that it owns, and nothing of any other query's.
 5. A query is canceled for space only when no block is free, and it's the one holding the most.
 6. A canceled query's readers get a failure, and never what looks like the end of the file.
+
+## Other rules
+- A file may declare no readers. Writes to a file with no open reader succeed, and take no space.
+- A reader stays open at the end of its file, and gets `:end` each time. A file's blocks are free by
+  then, but its record in memory stays until its readers are closed or its query stops.
+- Reading into an empty buffer returns `:bytes(0)` if there's something to read.
+- `finish`, `close`, `cancel` and `end_query` can be repeated. A canceled query keeps the reason that
+  it was first canceled for.
