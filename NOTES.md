@@ -9,6 +9,9 @@
   spare the others, but it might not be the query holding the most.
 - **Has a reader passed a partly filled block once it has read all that's in it?** Only when the file
   is finished. Until then the writer may add to that block, so the file keeps it.
+- **Is it acceptable that a program has to grant the package `Random`?** Two file systems that have had
+  the same calls are otherwise identical, so only a random id lets one refuse the other's handles. A
+  program that already uses the package has to add `may use Random`, as `stet check` will tell it.
 
 ## Rules that must always hold
 1. Each reader receives exactly the bytes written, in order.
@@ -19,6 +22,7 @@
 4. Canceling a query frees everything that it owns, and nothing of any other query's.
 5. A query is canceled for space only when no block is free, and it's the one holding the most.
 6. A canceled query's readers get a failure, and never what looks like the end of the file.
+7. A handle never reaches a query or a file of another file system.
 
 ## Other rules
 - A file may declare no readers. Writes to a file with no open reader succeed, and take no space.

@@ -5,7 +5,9 @@ declares its readers. A block is reused as soon as the last of them has passed i
 its output into the blocks that its inputs leave behind. When the device is full, the query holding
 the most blocks is canceled. All bookkeeping is in memory, and the device holds only the files' bytes.
 
-Add it to a program with `stet add DIR local/scratch`, where DIR is this folder.
+Add it to a program with `stet add DIR local/scratch`, where DIR is this folder, and put
+`may use Random` below its line in package.stet. Each file system draws one random number, by which it
+knows its own handles.
 
 ```stet
 import local/scratch { FileSystem }
@@ -47,11 +49,13 @@ runaway join fill it. Build and run it with `stet build demo/main.stet -o tmp/de
 | `cancel(query)` | Drops the query's files. |
 | `end_query(query)` | Drops the query's files and forgets it. Call it for every query, even a canceled one. |
 | `status(query)`, `blocks_held(query)` | Say whether a query is running or why it isn't, and how much it holds. |
+| `owns(query)` | Says whether this file system started the query. A file and a reader each have a `query` to ask about. |
 | `blocks_used()`, `peak_blocks_used()`, `block_size()`, `block_count()` | Describe the device. |
 
 `create`, `write`, `finish` and `read` fail with `:canceled`, `:out_of_space` or `:query_ended` once
 their query has stopped. Otherwise `write` can fail with `:file_finished`, and `read` with
-`:reader_closed`. Use a handle only with the file system that made it.
+`:reader_closed`. Passing a handle to a file system that didn't make it is a panic, before anything
+is read or changed.
 
 A `FileSystem` has one owner. To share it between cores, make a `locked port` from it, as
 tests/sharing.tests does.

@@ -14,10 +14,10 @@ pub type Positive = device.Positive
 pub type Read = spill.Read
 
 // These three are handles, which can be copied freely. One that has outlived what it stood for
-// never reaches anything else. Use each only with the file system that it came from.
-pub type Query { id: Id<Entry> }
+// never reaches anything else. Each carries its file system's id, and any other refuses it.
+pub type Query { system: Int, id: Id<Entry> }
 pub type File { pub readonly query: Query, pub readonly readers: Size, id: FileId }
-pub type Reader { query: Query, file: FileId, number: Size }
+pub type Reader { pub readonly query: Query, file: FileId, number: Size }
 
 Query is Equal
 File is Equal
@@ -49,6 +49,7 @@ pub type Status = running | canceled | out_of_space | ended
 type Entry { start_order: Size, status: Status = :running, workspace: Workspace = Workspace.new() }
 
 pub unique type FileSystem {
+  id: Int,  // It's random, since nothing else can tell two new file systems apart.
   device: Device,
   queries: IdMap<Entry> = IdMap.new(),
   queries_started: Size = 0,
@@ -58,10 +59,11 @@ pub unique type FileSystem {
   claim every entry in @queries.values {
     entry.status == :running or entry.workspace.blocks_held == 0
   }
+  claim every method { @id == old @id }
 
 // Makes an empty file system, on a device with this many blocks of this many bytes.
-pub fn FileSystem.new(block_size: Positive, block_count: Positive) -> FileSystem {
-  FileSystem { device: Device.new(block_size, block_count) }
+pub fn FileSystem.new(block_size: Positive, block_count: Positive) -> FileSystem uses Random {
+  FileSystem { id: Random.below(Int.max_value()), device: Device.new(block_size, block_count) }
 }
 
 pub fn FileSystem.block_size(self) -> Size { @device.block_size }
@@ -71,23 +73,34 @@ pub fn FileSystem.blocks_used(self) -> Size { @device.used }
 // The most blocks that have ever been in use at once.
 pub fn FileSystem.peak_blocks_used(self) -> Size { @device.peak }
 
+// Whether this file system started the query, even if it has ended since. Each call that takes a
+// handle requires this, since another file system's handle would reach an unrelated query or file.
+pub fn FileSystem.owns(self, query: Query) -> Bool { query.system == @id }
+
 pub fn FileSystem.blocks_held(self, query: Query) -> Size {
+  require @owns(query)
+
   entry = @queries.get(query.id) else return 0
   entry.workspace.blocks_held
 }
 
 pub fn FileSystem.status(self, query: Query) -> Status {
+  require @owns(query)
+
   @queries.get(query.id)?.status else :ended
 }
 
 // Starts a query. Call `end_query` when it's over, even if it was canceled.
 pub fn FileSystem.start_query(edit self) -> Query {
+  claim @owns(result)
+
   @queries_started += 1
-  Query { id: @queries.add(Entry { start_order: @queries_started }) }
+  Query { system: @id, id: @queries.add(Entry { start_order: @queries_started }) }
 }
 
 // Drops all of a running query's files. Whatever it tries next fails with `:canceled`.
 pub fn FileSystem.cancel(edit self, query: Query) {
+  require @owns(query)
   claim @status(query)
     == if (old self).status(query) == :running { :canceled } else { (old self).status(query) }
   claim @dropped_only(query, old self)
@@ -97,6 +110,7 @@ pub fn FileSystem.cancel(edit self, query: Query) {
 
 // Drops any files that the query still has, and forgets it.
 pub fn FileSystem.end_query(edit self, query: Query) {
+  require @owns(query)
   claim @status(query) == :ended and @dropped_only(query, old self)
 
   entry = @queries.remove(query.id) else return
@@ -106,6 +120,8 @@ pub fn FileSystem.end_query(edit self, query: Query) {
 // Makes an empty file. Each of its readers gets all of its bytes, and a block is kept until they
 // have all passed it or closed, so close any that turn out not to be needed.
 pub fn FileSystem.create(edit self, query: Query, readers: Size = 1) -> File fails Error {
+  require @owns(query)
+
   edit workspace = workspace_of(edit @queries, query)
   File { query, readers, id: workspace.create(readers) }
 }
@@ -121,9 +137,11 @@ pub fn File.reader(self, number: Size = 0) -> Reader {
 // Appends all of the bytes. Each time that it needs a block and none is free, it cancels the query
 // holding the most. If that's the file's own query, it fails with `:out_of_space`.
 pub fn FileSystem.write(edit self, file: File, bytes: [u8]) fails Error {
+  require @owns(file.query)
+
   // A query that has nothing on the device never pays for another's spills.
   claim every other: Query {
-    if other != file.query and (old self).blocks_held(other) == 0 {
+    if @owns(other) and other != file.query and (old self).blocks_held(other) == 0 {
       @status(other) == (old self).status(other)
     }
   }
@@ -131,7 +149,7 @@ pub fn FileSystem.write(edit self, file: File, bytes: [u8]) fails Error {
   var rest = bytes
   loop {
     invariant every other: Query {
-      if other != file.query and (old self).blocks_held(other) == 0 {
+      if @owns(other) and other != file.query and (old self).blocks_held(other) == 0 {
         @blocks_held(other) == 0 and @status(other) == (old self).status(other)
       }
     }
@@ -147,12 +165,16 @@ pub fn FileSystem.write(edit self, file: File, bytes: [u8]) fails Error {
 
 // Says that nothing more will be written, so that the file's readers can reach its end.
 pub fn FileSystem.finish(edit self, file: File) fails Error {
+  require @owns(file.query)
+
   edit workspace = workspace_of(edit @queries, file.query)
   workspace.finish(edit @device, file.id)
 }
 
 // Copies the reader's next bytes to the buffer. It fills the buffer unless there are too few.
 pub fn FileSystem.read(edit self, reader: Reader, edit buffer: [u8]) -> Read fails Error {
+  require @owns(reader.query)
+
   // A file that was dropped never seems to have ended.
   claim if (old self).status(reader.query) != :running { fails }
 
@@ -163,6 +185,8 @@ pub fn FileSystem.read(edit self, reader: Reader, edit buffer: [u8]) -> Read fai
 
 // Gives up whatever the reader has yet to read. It's safe to call at any time, and more than once.
 pub fn FileSystem.close(edit self, reader: Reader) {
+  require @owns(reader.query)
+
   edit entry = @queries.get(reader.query.id) else return
   entry.workspace.close(edit @device, reader.file, reader.number)
 }
@@ -182,13 +206,15 @@ fn workspace_of(queries: IdMap<Entry>, query: Query) -> edit Workspace fails Err
 fn FileSystem.largest_query(self) -> Query {
   position = @queries.values.find_max_by(entry => (entry.workspace.blocks_held, entry.start_order))
     else panic("the writer's own query is there")
-  Query { id: @queries.id_at(position) }
+  Query { system: @id, id: @queries.id_at(position) }
 }
 
 fn FileSystem.stop(edit self, query: Query, status: Status) {
+  proved require @owns(query)
   proved require if status == :out_of_space {
-    @blocks_used() == @block_count()
-      and every other: Query { @blocks_held(other) <= @blocks_held(query) }
+    @blocks_used() == @block_count() and every other: Query {
+      not @owns(other) or @blocks_held(other) <= @blocks_held(query)
+    }
   }
 
   edit entry = @queries.at(query.id)
@@ -199,9 +225,11 @@ fn FileSystem.stop(edit self, query: Query, status: Status) {
 // Whether all of one query's blocks have been freed since `before`, and every other query is as it
 // was.
 spec fn FileSystem.dropped_only(self, query: Query, before: FileSystem) -> Bool {
-  @blocks_held(query) == 0
+  @owns(query)
+    and before.owns(query)
+    and @blocks_held(query) == 0
     and @blocks_used() == before.blocks_used() - before.blocks_held(query)
     and every other: Query {
-      other == query or identical(@queries.get(other.id), before.queries.get(other.id))
+      other.id == query.id or identical(@queries.get(other.id), before.queries.get(other.id))
     }
 }
