@@ -57,9 +57,17 @@ pub unique type FileSystem {
   // No block is lost: those in use are as many as the queries hold.
   claim @device.used == @queries.values.sum(entry => entry.workspace.blocks_held)
   claim every entry in @queries.values {
-    entry.status == :running or entry.workspace.blocks_held == 0
+    entry.status != :ended and (entry.status == :running or entry.workspace.blocks_held == 0)
   }
-  claim every method { @id == old @id }
+  claim every method {
+    @id == old @id and @block_count() == (old self).block_count()
+  }
+  // No other call stops a query.
+  claim every pub method except [start_query, write, cancel, end_query] {
+    every query: Query {
+      not @owns(query) or @status(query) == (old self).status(query)
+    }
+  }
 
 // Makes an empty file system, on a device with this many blocks of this many bytes.
 pub fn FileSystem.new(block_size: Positive, block_count: Positive) -> FileSystem uses Random {
@@ -92,7 +100,8 @@ pub fn FileSystem.status(self, query: Query) -> Status {
 
 // Starts a query. Call `end_query` when it's over, even if it was canceled.
 pub fn FileSystem.start_query(edit self) -> Query {
-  claim @owns(result)
+  claim @owns(result) and (old self).status(result) == :ended and @status(result) == :running
+  claim @blocks_held(result) == 0 and @changed_only(result, old self)
 
   @queries_started += 1
   Query { system: @id, id: @queries.add(Entry { start_order: @queries_started }) }
@@ -139,18 +148,28 @@ pub fn File.reader(self, number: Size = 0) -> Reader {
 pub fn FileSystem.write(edit self, file: File, bytes: [u8]) fails Error {
   require @owns(file.query)
 
-  // A query that has nothing on the device never pays for another's spills.
-  claim every other: Query {
-    if @owns(other) and other != file.query and (old self).blocks_held(other) == 0 {
-      @status(other) == (old self).status(other)
+  claim @canceled_fairly(file.query, old self)
+
+  // If it's the writer that's canceled, the blocks that it gave back are as many as any query has.
+  claim if @status(file.query) != (old self).status(file.query) {
+    fails :out_of_space and every other: Query {
+      not @owns(other) or @blocks_held(other) <= @block_count() - @blocks_used()
     }
   }
 
+  // It fails only because its query has stopped or its file is finished, and says which.
+  claim if fails error { error == (refusal(@status(file.query)) else :file_finished) }
+  claim if @status(file.query) != :running { fails }
+
   var rest = bytes
   loop {
-    invariant every other: Query {
-      if @owns(other) and other != file.query and (old self).blocks_held(other) == 0 {
-        @blocks_held(other) == 0 and @status(other) == (old self).status(other)
+    invariant @id == old @id and @block_count() == (old self).block_count()
+    invariant @canceled_fairly(file.query, old self)
+    invariant if @status(file.query) == (old self).status(file.query) {
+      @blocks_held(file.query) >= (old self).blocks_held(file.query)
+    } else {
+      @status(file.query) == :out_of_space and every other: Query {
+        not @owns(other) or @blocks_held(other) <= @block_count() - @blocks_used()
       }
     }
 
@@ -210,7 +229,7 @@ fn FileSystem.largest_query(self) -> Query {
 }
 
 fn FileSystem.stop(edit self, query: Query, status: Status) {
-  proved require @owns(query)
+  proved require @owns(query) and @status(query) == :running and status is :canceled | :out_of_space
   proved require if status == :out_of_space {
     @blocks_used() == @block_count() and every other: Query {
       not @owns(other) or @blocks_held(other) <= @blocks_held(query)
@@ -229,7 +248,49 @@ spec fn FileSystem.dropped_only(self, query: Query, before: FileSystem) -> Bool 
     and before.owns(query)
     and @blocks_held(query) == 0
     and @blocks_used() == before.blocks_used() - before.blocks_held(query)
-    and every other: Query {
-      other.id == query.id or identical(@queries.get(other.id), before.queries.get(other.id))
+    and @changed_only(query, before)
+}
+
+// Whether every query but one is as it was in `before`.
+spec fn FileSystem.changed_only(self, query: Query, before: FileSystem) -> Bool {
+  every other: Query {
+    other.id == query.id or identical(@queries.get(other.id), before.queries.get(other.id))
+  }
+}
+
+// Whether each query that has stopped since `before` was canceled for space, and each of those but
+// the writer held something, and no less than any query that was spared. Nothing else has happened
+// to any query but the writer.
+spec fn FileSystem.canceled_fairly(self, writer: Query, before: FileSystem) -> Bool {
+  @id == before.id and @owns(writer) and every query: Query {
+    if not @owns(query) {
+      true
+    } else if @status(query) == before.status(query) {
+      query == writer or identical(@queries.get(query.id), before.queries.get(query.id))
+    } else {
+      before.status(query) == :running
+        and @status(query) == :out_of_space
+        and (query == writer or @was_largest(query, writer, before))
     }
+  }
+}
+
+spec fn FileSystem.was_largest(self, victim: Query, writer: Query, before: FileSystem) -> Bool {
+  require @id == before.id and @owns(victim)
+
+  before.blocks_held(victim) > 0 and every other: Query {
+    if @owns(other) and (other == writer or @status(other) == :running) {
+      before.blocks_held(other) <= before.blocks_held(victim)
+    }
+  }
+}
+
+// What the calls of a query with this status fail with.
+spec fn refusal(status: Status) -> Error? {
+  match status {
+    :running => none
+    :canceled => :canceled
+    :out_of_space => :out_of_space
+    :ended => :query_ended
+  }
 }

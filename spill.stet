@@ -74,6 +74,7 @@ pub fn Spill.is_spent(self) -> Bool {
 pub fn Spill.append(edit self, edit device: Device, bytes: [u8]) -> Size {
   require not @is_finished
   claim result == bytes.size or (result < bytes.size and device.used == device.block_count)
+  claim @blocks_held() >= (old self).blocks_held()
   claim device.used - @blocks_held() == old device.used - (old self).blocks_held()
 
   // Nobody is left to read them, so they needn't be stored.

@@ -20,6 +20,7 @@ pub fn Workspace.create(edit self, readers: Size) -> FileId { @files.add(Spill.n
 // Returns how many of the bytes the device had room for, or none if the file is finished.
 pub fn Workspace.append(edit self, edit device: Device, id: FileId, bytes: [u8]) -> Size? {
   claim if result is some(count) and count != bytes.size { device.used == device.block_count }
+  claim @blocks_held >= old @blocks_held
   claim device.used - @blocks_held == old device.used - old @blocks_held
 
   edit file = try @files.get(id)
