@@ -7,15 +7,24 @@ pub type Positive = Size where it >= 1
 // A block's number on the device.
 pub type Block = Size
 
+// A file, as the numbers of its query's id and of its own.
+pub data Owner { query: u64, file: u64 }
+
+// What a block was allocated for: the block with this index, counting from the start of this file.
+// A block has one label, so no two files can both show that it's theirs. Only proofs read it.
+pub spec data Label { owner: Owner, index: Int }
+
 pub type Device {
   pub readonly block_size: Positive,
   pub readonly block_count: Positive,
   pub readonly used: Size = 0,
   pub readonly peak: Size = 0,
 
-  // These two cover only the blocks that have ever been allocated, so an idle device costs nothing.
+  // These three cover only the blocks that have ever been allocated, so an idle device costs
+  // nothing.
   bytes: List<u8> = [],
   in_use: List<Bool> = [],
+  labels: ProofOnly<List<Label>> = proof_only([]),
 
   // The block that was freed last is reused first, while it's still in the processor's cache.
   free: List<Block> = [],
@@ -25,6 +34,10 @@ pub type Device {
   claim every j in 0..@free.size {
     every i in 0..j { @free[i] != @free[j] }
   }
+  claim @labels.size == @in_use.size
+  claim every method {
+    @block_size == old @block_size and @block_count == old @block_count
+  }
 
 pub fn Device.new(block_size: Positive, block_count: Positive) -> Device {
   Device { block_size, block_count }
@@ -32,28 +45,46 @@ pub fn Device.new(block_size: Positive, block_count: Positive) -> Device {
 
 pub fn Device.is_allocated(self, block: Block) -> Bool { block < @in_use.size and @in_use[block] }
 
+// A free block has no label.
+pub spec fn Device.label(self, block: Block) -> Label? {
+  opaque
+  if block < @in_use.size and @in_use[block] { @labels[block] } else { none }
+}
+
+// Whether a block is as it was in `before`.
+pub spec fn Device.kept(self, block: Block, before: Device) -> Bool {
+  @label(block) == before.label(block)
+}
+
+// Whether every block that another file had in `before` is as it was.
+pub spec fn Device.changed_only(self, owner: Owner, before: Device) -> Bool {
+  every block: Block {
+    if before.label(block) is some(label) and label.owner != owner { @kept(block, before) }
+  }
+}
+
 // Returns a block that nobody is using, or none if the device is full.
-pub fn Device.allocate(edit self) -> Block? {
+pub fn Device.allocate(edit self, label: ProofOnly<Label>) -> Block? {
   claim (result is none) == (old @used == @block_count)
   claim if result is some(block) {
-    not (old self).is_allocated(block) and @is_allocated(block) and @used == old @used + 1
+    (old self).label(block) is none and @label(block) == label and @used == old @used + 1
   } else {
     identical(self, old self)
   }
 
-  claim every other: Block {
-    result == other or @is_allocated(other) == (old self).is_allocated(other)
-  }
+  claim every other: Block { result == other or @kept(other, old self) }
 
   if @used == @block_count { return none }
 
   block = @free.pop() else {
     @bytes.grow_by(@block_size, 0)
     @in_use.push(false)
+    @labels = proof_only(@labels + [label])
     @in_use.size - 1
   }
 
   @in_use[block] = true
+  @labels = proof_only(@labels.with_item_at(block, label))
   @used += 1
   @peak = max(@peak, @used)
   block
@@ -61,10 +92,8 @@ pub fn Device.allocate(edit self) -> Block? {
 
 pub fn Device.recycle(edit self, block: Block) {
   require @is_allocated(block)
-  claim @used == old @used - 1
-  claim every other: Block {
-    @is_allocated(other) == (other != block and (old self).is_allocated(other))
-  }
+  claim @used == old @used - 1 and @label(block) is none
+  claim every other: Block { other == block or @kept(other, old self) }
 
   @in_use[block] = false
   @free.push(block)
@@ -73,6 +102,7 @@ pub fn Device.recycle(edit self, block: Block) {
 
 pub fn Device.write(edit self, block: Block, offset: Size, bytes: [u8]) {
   require @is_allocated(block), offset + bytes.size <= @block_size
+  claim every other: Block { @kept(other, old self) }
 
   start = block * @block_size + offset
   @bytes[start..start + bytes.size].copy_from(bytes)

@@ -46,7 +46,7 @@ pub type Status = running | canceled | out_of_space | ended
 
 // A canceled query keeps its entry, with an empty workspace, so that its calls can say why they
 // fail. Only `end_query` removes one.
-type Entry { start_order: Size, status: Status = :running, workspace: Workspace = Workspace.new() }
+type Entry { start_order: Size, status: Status = :running, workspace: Workspace }
 
 pub unique type FileSystem {
   id: Int,  // It's random, since nothing else can tell two new file systems apart.
@@ -54,6 +54,12 @@ pub unique type FileSystem {
   queries: IdMap<Entry> = IdMap.new(),
   queries_started: Size = 0,
 }
+  // Every block that a file holds is allocated to that file, so no other file has it.
+  claim every id: Id<Entry> {
+    if @queries.get(id) is some(entry) {
+      entry.workspace.query == id.number() and entry.workspace.is_on(@device)
+    }
+  }
   // No block is lost: those in use are as many as the queries hold.
   claim @device.used == @queries.values.sum(entry => entry.workspace.blocks_held)
   claim every entry in @queries.values {
@@ -104,7 +110,11 @@ pub fn FileSystem.start_query(edit self) -> Query {
   claim @blocks_held(result) == 0 and @changed_only(result, old self)
 
   @queries_started += 1
-  Query { system: @id, id: @queries.add(Entry { start_order: @queries_started }) }
+  id = @queries.add_by(new_id => {
+    Entry { start_order: @queries_started, workspace: Workspace.new(new_id.number()) }
+  })
+
+  Query { system: @id, id }
 }
 
 // Drops all of a running query's files. Whatever it tries next fails with `:canceled`.
@@ -238,7 +248,7 @@ fn FileSystem.stop(edit self, query: Query, status: Status) {
 
   edit entry = @queries.at(query.id)
   entry.status = status
-  replace(edit entry.workspace, Workspace.new()).discard(edit @device)
+  replace(edit entry.workspace, Workspace.new(query.id.number())).discard(edit @device)
 }
 
 // Whether all of one query's blocks have been freed since `before`, and every other query is as it

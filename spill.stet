@@ -3,7 +3,7 @@
 // Each block counts the readers that are in it. Readers only move forward, so the oldest block has
 // been passed by everyone once its count is zero, and nothing has to search for the slowest reader.
 
-import ./device { Block, Device }
+import ./device { Block, Device, Label, Owner }
 
 // A block of the file, with the number of bytes and of readers that are in it.
 type Held { block: Block, size: Size, readers: Size }
@@ -18,6 +18,7 @@ pub type Spill {
   open_readers: Size,
   caught_up: Size,  // How many readers have passed every block, and will start on the next one.
   pub readonly is_finished: Bool = false,
+  pub readonly owner: ProofOnly<Owner>,
 }
   // No open reader is in or before a recycled block.
   claim every place in @cursors {
@@ -31,6 +32,7 @@ pub type Spill {
   claim every pub method {
     if (old self).is_trimmed() { @is_trimmed() }
   }
+  claim every method except [readers_in] { @owner == old @owner }
 
 spec fn cursors_at(cursors: [Cursor?], index: Int) -> Int {
   cursors.count(place => place is some(cursor) and cursor.index == index)
@@ -41,19 +43,27 @@ pub spec fn Spill.is_trimmed(self) -> Bool {
   @held.size == 0 or cursors_at(@cursors, @recycled) > 0
 }
 
+// Whether each block that the file holds is allocated, to this file, for that very place in it.
+pub spec fn Spill.is_on(self, device: Device) -> Bool {
+  every i in 0..@held.size {
+    device.label(@held[i].block) == Label { owner: @owner, index: @recycled + i }
+  }
+}
+
 // What a read found.
 pub type Read =
   | bytes(Size)  // This many bytes are now at the start of the buffer.
   | not_yet      // The reader has had all that's been written, but the file isn't finished.
   | end
 
-pub fn Spill.new(readers: Size) -> Spill {
-  claim result.blocks_held() == 0
+pub fn Spill.new(readers: Size, owner: Owner) -> Spill {
+  claim result.blocks_held() == 0 and result.owner == owner
 
   Spill {
     cursors: List.filled(readers, some(Cursor { index: 0, offset: 0 })),
     open_readers: readers,
     caught_up: readers,
+    owner: proof_only(owner),
   }
 }
 
@@ -73,6 +83,8 @@ pub fn Spill.is_spent(self) -> Bool {
 // Appends as many of the bytes as the device has room for, and returns how many that was.
 pub fn Spill.append(edit self, edit device: Device, bytes: [u8]) -> Size {
   require not @is_finished
+  proved require @is_on(device)
+  claim @is_on(device) and device.changed_only(@owner, old device)
   claim result == bytes.size or (result < bytes.size and device.used == device.block_count)
   claim @blocks_held() >= (old self).blocks_held()
   claim device.used - @blocks_held() == old device.used - (old self).blocks_held()
@@ -82,8 +94,11 @@ pub fn Spill.append(edit self, edit device: Device, bytes: [u8]) -> Size {
 
   var done = 0
   while done < bytes.size {
+    invariant @is_on(device) and device.changed_only(@owner, old device)
+
     if @held.is_empty() or @held[@held.size - 1].size == device.block_size {
-      block = device.allocate() else break
+      spec label = Label { owner: @owner, index: @recycled + @held.size }
+      block = device.allocate(proof_only(label)) else break
       @held.push_back(Held { block, size: 0, readers: replace(edit @caught_up, 0) })
     }
 
@@ -99,10 +114,14 @@ pub fn Spill.append(edit self, edit device: Device, bytes: [u8]) -> Size {
 
 // Ends the file. Its last block can't grow now, so whoever has read all of it has passed it.
 pub fn Spill.finish(edit self, edit device: Device) {
+  proved require @is_on(device)
+  claim @is_on(device) and device.changed_only(@owner, old device)
   claim device.used - @blocks_held() == old device.used - (old self).blocks_held()
 
   @is_finished = true
   for reader in 0..@cursors.size {
+    invariant @is_on(device) and device.changed_only(@owner, old device)
+
     cursor = @cursors[reader] else continue
     if @held.get(cursor.index - @recycled)?.size == cursor.offset {
       @pass_block(edit device, reader)
@@ -113,10 +132,14 @@ pub fn Spill.finish(edit self, edit device: Device) {
 // Fills as much of the buffer as it can with the reader's next bytes.
 pub fn Spill.read(edit self, edit device: Device, reader: Size, edit buffer: [u8]) -> Read {
   require @is_open(reader)
+  proved require @is_on(device)
+  claim @is_on(device) and device.changed_only(@owner, old device)
   claim device.used - @blocks_held() == old device.used - (old self).blocks_held()
 
   var done = 0
   loop {
+    invariant @is_on(device) and device.changed_only(@owner, old device)
+
     edit cursor = @cursors[reader] else panic("reading doesn't close a reader")
     Held { block, size, .. } = @held.get(cursor.index - @recycled) else break
     if cursor.offset == size { break }
@@ -137,6 +160,8 @@ pub fn Spill.read(edit self, edit device: Device, reader: Size, edit buffer: [u8
 
 // Closes a reader, so that no block waits for it. It does nothing if the reader is closed.
 pub fn Spill.close(edit self, edit device: Device, reader: Size) {
+  proved require @is_on(device)
+  claim @is_on(device) and device.changed_only(@owner, old device)
   claim every other: Size {
     @is_open(other) == (other != reader and (old self).is_open(other))
   }
@@ -152,13 +177,23 @@ pub fn Spill.close(edit self, edit device: Device, reader: Size) {
 
 // Gives every block back, whoever has yet to read it.
 pub fn Spill.discard(take self, edit device: Device) {
+  proved require @is_on(device)
   claim device.used == old device.used - (old self).blocks_held()
+  claim device.changed_only(@owner, old device)
 
-  for held in @held { device.recycle(held.block) }
+  for at, held in @held {
+    invariant device.changed_only(@owner, old device)
+    invariant every i in at..@held.size { device.kept(@held[i].block, old device) }
+
+    device.recycle(held.block)
+  }
 }
 
 // Moves a reader to the start of the next block.
 fn Spill.pass_block(edit self, edit device: Device, reader: Size) {
+  proved require @is_on(device)
+  claim @is_on(device) and device.changed_only(@owner, old device)
+
   // A reader leaves a block only when it has had every byte that the block will ever hold.
   proved require reader < @cursors.size
     and @cursors[reader] is some(cursor)
@@ -179,9 +214,27 @@ fn Spill.readers_in(self, index: Size) -> edit Size {
 }
 
 fn Spill.recycle_passed(edit self, edit device: Device) {
+  proved require @is_on(device)
+  claim @is_on(device) and device.changed_only(@owner, old device)
+
   while @held.first() is some(oldest) and oldest.readers == 0 {
+    invariant @is_on(device) and device.changed_only(@owner, old device)
+
+    prove every i in 1..@held.size { @held[i].block != @held[0].block }
+    spec held_before = @held.items()
     device.recycle(oldest.block)
+    prove every i in 1..held_before.size {
+      device.label(held_before[i].block) == Label { owner: @owner, index: @recycled + i }
+    }
+
     @held.pop_front()
+    prove every i in 0..@held.size { @held[i] == held_before[i + 1] }
     @recycled += 1
+    prove @held.size == held_before.size - 1
+    prove every i in 0..@held.size {
+      device.label(@held[i].block) == Label { owner: @owner, index: @recycled + i }
+    } by {
+      prove @held[i] == held_before[i + 1]
+    }
   }
 }

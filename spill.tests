@@ -1,3 +1,5 @@
+fn new_spill(readers: Size) -> Spill { Spill.new(readers, Owner { query: 0, file: 0 }) }
+
 // Reads up to `size` bytes, which have to be there.
 fn Spill.next_text(edit self, edit device: Device, reader: Size, size: Size) -> Text {
   var buffer = List.filled(size, u8(0))
@@ -6,7 +8,7 @@ fn Spill.next_text(edit self, edit device: Device, reader: Size, size: Size) -> 
 }
 
 test "bytes come back in order, however the writes and reads are cut" {
-  var device = Device.new(each(1..=5), 10), spill = Spill.new(1), text = ""
+  var device = Device.new(each(1..=5), 10), spill = new_spill(1), text = ""
   for piece in "abcdefghij".bytes.chunks(each(1..=10)) {
     expect spill.append(edit device, piece) == piece.size
   }
@@ -17,7 +19,7 @@ test "bytes come back in order, however the writes and reads are cut" {
 }
 
 test "a block is recycled just as the slowest reader leaves it" {
-  var device = Device.new(4, 3), spill = Spill.new(2)
+  var device = Device.new(4, 3), spill = new_spill(2)
   expect spill.append(edit device, "abcdefghijkl") == 12
   expect spill.next_text(edit device, 0, 12) == "abcdefghijkl" and device.used == 3
   expect spill.next_text(edit device, 1, 3) == "abc" and device.used == 3
@@ -26,7 +28,7 @@ test "a block is recycled just as the slowest reader leaves it" {
 }
 
 test "closing the slowest reader frees the blocks up to the next one" {
-  var device = Device.new(2, 3), spill = Spill.new(2)
+  var device = Device.new(2, 3), spill = new_spill(2)
   expect spill.append(edit device, "abcdef") == 6
   expect spill.next_text(edit device, 1, 5) == "abcde"
   spill.close(edit device, 0)
@@ -35,7 +37,7 @@ test "closing the slowest reader frees the blocks up to the next one" {
 }
 
 test "a partly filled block is kept until the file is finished" {
-  var device = Device.new(4, 1), spill = Spill.new(1), buffer = [u8(0); 4]
+  var device = Device.new(4, 1), spill = new_spill(1), buffer = [u8(0); 4]
   expect spill.append(edit device, "ab") == 2
   expect spill.next_text(edit device, 0, 4) == "ab"
   expect spill.read(edit device, 0, edit buffer) == :not_yet and device.used == 1
@@ -44,7 +46,7 @@ test "a partly filled block is kept until the file is finished" {
 }
 
 test "an append stops where the device fills, and can go on after a read" {
-  var device = Device.new(2, 2), spill = Spill.new(1)
+  var device = Device.new(2, 2), spill = new_spill(1)
   expect spill.append(edit device, "abcdef") == 4
   expect spill.next_text(edit device, 0, 2) == "ab"
   expect spill.append(edit device, "ef") == 2
@@ -53,14 +55,14 @@ test "an append stops where the device fills, and can go on after a read" {
 
 test "a file without readers stores nothing" {
   readers = each(0, 1)
-  var device = Device.new(2, 1), spill = Spill.new(readers)
+  var device = Device.new(2, 1), spill = new_spill(readers)
   expect spill.append(edit device, "a") == 1
   spill.close(edit device, 0)
   expect spill.append(edit device, "bcdefg") == 6 and device.used == 0
 }
 
 test "discarding a file frees what nobody has read" {
-  var device = Device.new(2, 3), spill = Spill.new(2)
+  var device = Device.new(2, 3), spill = new_spill(2)
   expect spill.append(edit device, "abcde") == 5
   spill.discard(edit device)
   expect device.used == 0

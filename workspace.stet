@@ -4,21 +4,49 @@
 // nothing stands for such a file.
 
 import idmap { Id, IdMap }
-import ./device { Device }
+import ./device { Block, Device, Owner }
 import ./spill { Read, Spill }
 
 pub type FileId = Id<Spill>
 
-pub type Workspace { files: IdMap<Spill> = IdMap.new(), pub readonly blocks_held: Size = 0 }
+pub type Workspace {
+  files: IdMap<Spill> = IdMap.new(),
+  pub readonly blocks_held: Size = 0,
+  pub readonly query: u64,  // The number of the query's id.
+}
   claim @blocks_held == @files.values.sum(file => file.blocks_held())
   claim every file in @files.values { file.is_trimmed() }
+  claim every id: FileId {
+    if @files.get(id) is some(file) { file.owner == Owner { query: @query, file: id.number() } }
+  }
+  claim every method { @query == old @query }
 
-pub fn Workspace.new() -> Workspace { Workspace {} }
+// Whether every block of every file is allocated to that file.
+pub spec fn Workspace.is_on(self, device: Device) -> Bool {
+  every id: FileId {
+    if @files.get(id) is some(file) { file.is_on(device) }
+  }
+}
 
-pub fn Workspace.create(edit self, readers: Size) -> FileId { @files.add(Spill.new(readers)) }
+// Whether every block that another query had in `before` is as it was.
+pub spec fn spared_others(query: u64, device: Device, before: Device) -> Bool {
+  every block: Block {
+    if before.label(block) is some(label) and label.owner.query != query {
+      device.kept(block, before)
+    }
+  }
+}
+
+pub fn Workspace.new(query: u64) -> Workspace { Workspace { query } }
+
+pub fn Workspace.create(edit self, readers: Size) -> FileId {
+  @files.add_by(id => Spill.new(readers, Owner { query: @query, file: id.number() }))
+}
 
 // Returns how many of the bytes the device had room for, or none if the file is finished.
 pub fn Workspace.append(edit self, edit device: Device, id: FileId, bytes: [u8]) -> Size? {
+  proved require @is_on(device)
+  claim @is_on(device) and spared_others(@query, device, old device)
   claim if result is some(count) and count != bytes.size { device.used == device.block_count }
   claim @blocks_held >= old @blocks_held
   claim device.used - @blocks_held == old device.used - old @blocks_held
@@ -33,6 +61,8 @@ pub fn Workspace.append(edit self, edit device: Device, id: FileId, bytes: [u8])
 }
 
 pub fn Workspace.finish(edit self, edit device: Device, id: FileId) {
+  proved require @is_on(device)
+  claim @is_on(device) and spared_others(@query, device, old device)
   claim device.used - @blocks_held == old device.used - old @blocks_held
 
   edit file = @files.get(id) else return
@@ -50,6 +80,8 @@ pub fn Workspace.read(
   reader: Size,
   edit buffer: [u8],
 ) -> Read? {
+  proved require @is_on(device)
+  claim @is_on(device) and spared_others(@query, device, old device)
   claim device.used - @blocks_held == old device.used - old @blocks_held
 
   edit file = try @files.get(id)
@@ -62,6 +94,8 @@ pub fn Workspace.read(
 }
 
 pub fn Workspace.close(edit self, edit device: Device, id: FileId, reader: Size) {
+  proved require @is_on(device)
+  claim @is_on(device) and spared_others(@query, device, old device)
   claim @blocks_held <= old @blocks_held
   claim device.used - @blocks_held == old device.used - old @blocks_held
 
@@ -74,11 +108,31 @@ pub fn Workspace.close(edit self, edit device: Device, id: FileId, reader: Size)
 
 // Gives back every block of every file.
 pub fn Workspace.discard(take self, edit device: Device) {
+  proved require @is_on(device)
+  claim spared_others(@query, device, old device)
   claim device.used == old device.used - old @blocks_held
 
+  proof @by_position(device)
   for at, file in @files.values {
     invariant device.used == old device.used - @files.values[..at].sum(done => done.blocks_held())
+    invariant spared_others(@query, device, old device)
+    invariant every i in at..@files.values.size { @files.values[i].is_on(device) }
 
     file.discard(edit device)
+  }
+}
+
+// What's known of the files by their ids is also known by their positions.
+proof fn Workspace.by_position(self, device: Device) {
+  require @is_on(device)
+  claim every i in 0..@files.values.size {
+    @files.values[i].is_on(device)
+      and @files.values[i].owner == Owner { query: @query, file: @files.id_at(i).number() }
+  } by {
+    prove identical(@files.get(@files.id_at(i)), some(@files.values[i]))
+  }
+
+  claim every j in 0..@files.values.size {
+    every i in 0..j { @files.id_at(i).number() != @files.id_at(j).number() }
   }
 }

@@ -1,5 +1,5 @@
 test "the count follows every way that a file takes or frees a block" {
-  var device = Device.new(2, 10), workspace = Workspace.new(), buffer = [u8(0); 3]
+  var device = Device.new(2, 10), workspace = Workspace.new(0), buffer = [u8(0); 3]
   first = workspace.create(1)
   second = workspace.create(1)
   expect workspace.append(edit device, first, "abc") == 3
@@ -14,7 +14,7 @@ test "the count follows every way that a file takes or frees a block" {
 }
 
 test "a file is forgotten once it's finished and closed, in either order" {
-  var device = Device.new(2, 10), workspace = Workspace.new(), buffer = [u8(0); 3]
+  var device = Device.new(2, 10), workspace = Workspace.new(0), buffer = [u8(0); 3]
   file = workspace.create(1)
   if each(true, false) {
     workspace.finish(edit device, file)
@@ -33,7 +33,7 @@ test "a file is forgotten once it's finished and closed, in either order" {
 }
 
 test "discarding a workspace leaves another's blocks alone" {
-  var device = Device.new(2, 10), doomed = Workspace.new(), kept = Workspace.new()
+  var device = Device.new(2, 10), doomed = Workspace.new(0), kept = Workspace.new(1)
   expect doomed.append(edit device, doomed.create(1), "abc") == 3
   expect kept.append(edit device, kept.create(1), "d") == 1
   expect doomed.append(edit device, doomed.create(2), "efg") == 3
