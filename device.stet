@@ -58,7 +58,7 @@ pub spec fn Device.kept(self, block: Block, before: Device) -> Bool {
 
 // Whether every block that another file had in `before` is as it was.
 pub spec fn Device.changed_only(self, owner: Owner, before: Device) -> Bool {
-  every block: Block {
+  @block_size == before.block_size and every block: Block {
     if before.label(block) is some(label) and label.owner != owner { @kept(block, before) }
   }
 }

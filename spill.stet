@@ -4,6 +4,7 @@
 // been passed by everyone once its count is zero, and nothing has to search for the slowest reader.
 
 import ./device { Block, Device, Label, Owner }
+import ./stream { Stream }
 
 // A block of the file, with the number of bytes and of readers that are in it.
 type Held { block: Block, size: Size, readers: Size }
@@ -19,6 +20,7 @@ pub type Spill {
   caught_up: Size,  // How many readers have passed every block, and will start on the next one.
   pub readonly is_finished: Bool = false,
   pub readonly owner: ProofOnly<Owner>,
+  pub readonly stream: ProofOnly<Stream>,
 }
   // No open reader is in or before a recycled block.
   claim every place in @cursors {
@@ -28,10 +30,6 @@ pub type Spill {
   claim every i in 0..@held.size { @held[i].readers == cursors_at(@cursors, @recycled + i) }
   claim @caught_up == cursors_at(@cursors, @recycled + @held.size)
   claim @open_readers == @cursors.count(place => place is not none)
-  // No block is kept behind the slowest reader.
-  claim every pub method {
-    if (old self).is_trimmed() { @is_trimmed() }
-  }
   claim every method except [readers_in] { @owner == old @owner }
 
 spec fn cursors_at(cursors: [Cursor?], index: Int) -> Int {
@@ -39,15 +37,58 @@ spec fn cursors_at(cursors: [Cursor?], index: Int) -> Int {
 }
 
 // Whether the oldest block that's held, if any, has an open reader in it.
-pub spec fn Spill.is_trimmed(self) -> Bool {
-  @held.size == 0 or cursors_at(@cursors, @recycled) > 0
+spec fn Spill.is_trimmed(self) -> Bool { @held.size == 0 or cursors_at(@cursors, @recycled) > 0 }
+
+// Whether the file is stored on this device, and keeps no block that it could have given back.
+pub spec fn Spill.is_on(self, device: Device) -> Bool {
+  @has_blocks_on(device) and @is_settled(device.block_size)
+}
+
+spec fn Spill.is_settled(self, block_size: Int) -> Bool {
+  @is_laid_out(block_size)
+    and @is_trimmed()
+    and every reader in 0..@cursors.size { not @is_done_with_block(reader, block_size) }
 }
 
 // Whether each block that the file holds is allocated, to this file, for that very place in it.
-pub spec fn Spill.is_on(self, device: Device) -> Bool {
+spec fn Spill.has_blocks_on(self, device: Device) -> Bool {
   every i in 0..@held.size {
     device.label(@held[i].block) == Label { owner: @owner, index: @recycled + i }
   }
+}
+
+// Whether the blocks' sizes and the cursors are those of the stream, cut into blocks of this size.
+spec fn Spill.is_laid_out(self, block_size: Int) -> Bool {
+  size = @stream.bytes.size
+  @stream.is_finished == @is_finished
+    and @stream.positions.size == @cursors.size
+    and (@open_readers == 0 or size <= (@recycled + @held.size) * block_size)
+    and (every i in 0..@held.size {
+      0 < @held[i].size == min(block_size, size - (@recycled + i) * block_size)
+    })
+    and every reader in 0..@cursors.size {
+      if @cursors[reader] is some(cursor) {
+        start = cursor.index * block_size
+        if @is_finished and cursor.index == @recycled + @held.size {
+          cursor.offset == 0 and @stream.positions[reader] == size
+        } else {
+          cursor.offset <= block_size
+            and start + cursor.offset <= size
+            and @stream.positions[reader] == start + cursor.offset
+        }
+      } else {
+        @stream.positions[reader] is none
+      }
+    }
+}
+
+// Whether a reader has had every byte that the block it's in will ever hold.
+spec fn Spill.is_done_with_block(self, reader: Int, block_size: Int) -> Bool {
+  0 <= reader < @cursors.size
+    and @cursors[reader] is some(cursor)
+    and 0 <= cursor.index - @recycled < @held.size
+    and cursor.offset == @held[cursor.index - @recycled].size
+    and (cursor.offset == block_size or @is_finished)
 }
 
 // What a read found.
@@ -58,12 +99,15 @@ pub type Read =
 
 pub fn Spill.new(readers: Size, owner: Owner) -> Spill {
   claim result.blocks_held() == 0 and result.owner == owner
+  claim result.stream == Stream.empty(readers)
+  claim every device: Device { result.is_on(device) }
 
   Spill {
     cursors: List.filled(readers, some(Cursor { index: 0, offset: 0 })),
     open_readers: readers,
     caught_up: readers,
     owner: proof_only(owner),
+    stream: proof_only(Stream.empty(readers)),
   }
 }
 
@@ -86,14 +130,19 @@ pub fn Spill.append(edit self, edit device: Device, bytes: [u8]) -> Size {
   proved require @is_on(device)
   claim @is_on(device) and device.changed_only(@owner, old device)
   claim result == bytes.size or (result < bytes.size and device.used == device.block_count)
+  claim @stream == (old @stream).appended(bytes[..result])
   claim @blocks_held() >= (old self).blocks_held()
   claim device.used - @blocks_held() == old device.used - (old self).blocks_held()
 
   // Nobody is left to read them, so they needn't be stored.
-  if @open_readers == 0 { return bytes.size }
+  if @open_readers == 0 {
+    @stream = proof_only(@stream.appended(bytes))
+    return bytes.size
+  }
 
   var done = 0
   while done < bytes.size {
+    invariant 0 <= done <= bytes.size and @stream == (old @stream).appended(bytes[..done])
     invariant @is_on(device) and device.changed_only(@owner, old device)
 
     if @held.is_empty() or @held[@held.size - 1].size == device.block_size {
@@ -106,6 +155,7 @@ pub fn Spill.append(edit self, edit device: Device, bytes: [u8]) -> Size {
     count = min(device.block_size - last.size, bytes.size - done)
     device.write(last.block, last.size, bytes[done..done + count])
     last.size += count
+    @stream = proof_only(@stream.appended(bytes[done..done + count]))
     done += count
   }
 
@@ -117,10 +167,14 @@ pub fn Spill.finish(edit self, edit device: Device) {
   proved require @is_on(device)
   claim @is_on(device) and device.changed_only(@owner, old device)
   claim device.used - @blocks_held() == old device.used - (old self).blocks_held()
+  claim @stream == (old @stream).finished()
 
   @is_finished = true
+  @stream = proof_only(@stream.finished())
   for reader in 0..@cursors.size {
-    invariant @is_on(device) and device.changed_only(@owner, old device)
+    invariant @has_blocks_on(device) and device.changed_only(@owner, old device)
+    invariant @is_laid_out(device.block_size) and @is_trimmed()
+    invariant every done in 0..reader { not @is_done_with_block(done, device.block_size) }
 
     cursor = @cursors[reader] else continue
     if @held.get(cursor.index - @recycled)?.size == cursor.offset {
@@ -135,9 +189,18 @@ pub fn Spill.read(edit self, edit device: Device, reader: Size, edit buffer: [u8
   proved require @is_on(device)
   claim @is_on(device) and device.changed_only(@owner, old device)
   claim device.used - @blocks_held() == old device.used - (old self).blocks_held()
+  claim @stream == (old @stream).advanced(reader, min(buffer.size, (old @stream).unread(reader)))
+  claim match result {
+    :bytes(count) =>
+      (old @stream).unread(reader) > 0 and count == min(buffer.size, (old @stream).unread(reader))
+    :not_yet => (old @stream).unread(reader) == 0 and not @is_finished
+    :end => (old @stream).unread(reader) == 0 and @is_finished
+  }
 
   var done = 0
   loop {
+    invariant @is_open(reader) and @stream == (old @stream).advanced(reader, done)
+    invariant done == 0 or 0 < done < buffer.size
     invariant @is_on(device) and device.changed_only(@owner, old device)
 
     edit cursor = @cursors[reader] else panic("reading doesn't close a reader")
@@ -147,6 +210,7 @@ pub fn Spill.read(edit self, edit device: Device, reader: Size, edit buffer: [u8
     count = min(size - cursor.offset, buffer.size - done)
     device.read(block, cursor.offset, edit buffer[done..done + count])
     cursor.offset += count
+    @stream = proof_only(@stream.advanced(reader, count))
     done += count
     if cursor.offset == size and (size == device.block_size or @is_finished) {
       @pass_block(edit device, reader)
@@ -162,14 +226,12 @@ pub fn Spill.read(edit self, edit device: Device, reader: Size, edit buffer: [u8
 pub fn Spill.close(edit self, edit device: Device, reader: Size) {
   proved require @is_on(device)
   claim @is_on(device) and device.changed_only(@owner, old device)
-  claim every other: Size {
-    @is_open(other) == (other != reader and (old self).is_open(other))
-  }
-
+  claim @stream == (old @stream).closed(reader)
   claim device.used - @blocks_held() == old device.used - (old self).blocks_held()
 
   if reader >= @cursors.size { return }
   cursor = @cursors[reader].take() else return
+  @stream = proof_only(@stream.closed(reader))
   @open_readers -= 1
   @readers_in(cursor.index) -= 1
   @recycle_passed(edit device)
@@ -191,15 +253,16 @@ pub fn Spill.discard(take self, edit device: Device) {
 
 // Moves a reader to the start of the next block.
 fn Spill.pass_block(edit self, edit device: Device, reader: Size) {
-  proved require @is_on(device)
-  claim @is_on(device) and device.changed_only(@owner, old device)
-
-  // A reader leaves a block only when it has had every byte that the block will ever hold.
-  proved require reader < @cursors.size
-    and @cursors[reader] is some(cursor)
-    and @held.get(cursor.index - @recycled) is some(held)
-    and cursor.offset == held.size
-    and (held.size == device.block_size or @is_finished)
+  proved require @has_blocks_on(device) and @is_laid_out(device.block_size)
+  proved require @is_done_with_block(reader, device.block_size)
+  claim @has_blocks_on(device) and device.changed_only(@owner, old device)
+  claim @is_laid_out(device.block_size) and @is_trimmed()
+  claim device.used - @blocks_held() == old device.used - (old self).blocks_held()
+  claim every other in 0..@cursors.size {
+    if @is_done_with_block(other, device.block_size) {
+      other != reader and (old self).is_done_with_block(other, device.block_size)
+    }
+  }
 
   Cursor { index, .. } = @cursors[reader] else panic("only an open reader moves")
   @cursors[reader] = Cursor { index: index + 1, offset: 0 }
@@ -214,11 +277,19 @@ fn Spill.readers_in(self, index: Size) -> edit Size {
 }
 
 fn Spill.recycle_passed(edit self, edit device: Device) {
-  proved require @is_on(device)
-  claim @is_on(device) and device.changed_only(@owner, old device)
+  proved require @has_blocks_on(device) and @is_laid_out(device.block_size)
+  claim @has_blocks_on(device) and device.changed_only(@owner, old device)
+  claim @is_laid_out(device.block_size) and @is_trimmed()
+  claim device.used - @blocks_held() == old device.used - (old self).blocks_held()
+  claim @recycled >= old @recycled
+    and @held.items() == (old @held).items()[@recycled - old @recycled..]
 
   while @held.first() is some(oldest) and oldest.readers == 0 {
-    invariant @is_on(device) and device.changed_only(@owner, old device)
+    invariant @has_blocks_on(device) and device.changed_only(@owner, old device)
+    invariant @is_laid_out(device.block_size)
+    invariant @recycled >= old @recycled
+      and @recycled + @held.size == old @recycled + old @held.size
+    invariant @held.items() == (old @held).items()[@recycled - old @recycled..]
 
     prove every i in 1..@held.size { @held[i].block != @held[0].block }
     spec held_before = @held.items()

@@ -15,7 +15,6 @@ pub type Workspace {
   pub readonly query: u64,  // The number of the query's id.
 }
   claim @blocks_held == @files.values.sum(file => file.blocks_held())
-  claim every file in @files.values { file.is_trimmed() }
   claim every id: FileId {
     if @files.get(id) is some(file) { file.owner == Owner { query: @query, file: id.number() } }
   }
@@ -30,7 +29,7 @@ pub spec fn Workspace.is_on(self, device: Device) -> Bool {
 
 // Whether every block that another query had in `before` is as it was.
 pub spec fn spared_others(query: u64, device: Device, before: Device) -> Bool {
-  every block: Block {
+  device.block_size == before.block_size and every block: Block {
     if before.label(block) is some(label) and label.owner.query != query {
       device.kept(block, before)
     }
@@ -40,6 +39,10 @@ pub spec fn spared_others(query: u64, device: Device, before: Device) -> Bool {
 pub fn Workspace.new(query: u64) -> Workspace { Workspace { query } }
 
 pub fn Workspace.create(edit self, readers: Size) -> FileId {
+  claim every device: Device {
+    if (old self).is_on(device) { @is_on(device) }
+  }
+
   @files.add_by(id => Spill.new(readers, Owner { query: @query, file: id.number() }))
 }
 

@@ -1,0 +1,38 @@
+// What a file is to those who use it, with no blocks or counts. The claims about files are written
+// in these terms, and none of it is compiled.
+
+pub spec data Stream {
+  bytes: List<u8>,        // All that has been written.
+  positions: List<Int?>,  // How many bytes each reader has had, or none once it has closed.
+  is_finished: Bool,
+}
+
+pub spec fn Stream.empty(readers: Size) -> Stream {
+  Stream { bytes: [], positions: range_list(0, readers).map(_ => some(0)), is_finished: false }
+}
+
+pub spec fn Stream.position(self, reader: Int) -> Int? {
+  if 0 <= reader < @positions.size { @positions[reader] } else { none }
+}
+
+pub spec fn Stream.appended(self, bytes: [u8]) -> Stream {
+  Stream { ..self, bytes: @bytes + bytes }
+}
+
+pub spec fn Stream.finished(self) -> Stream { Stream { ..self, is_finished: true } }
+
+pub spec fn Stream.advanced(self, reader: Int, count: Int) -> Stream {
+  position = @position(reader) else return self
+  Stream { ..self, positions: @positions.with_item_at(reader, some(position + count)) }
+}
+
+pub spec fn Stream.closed(self, reader: Int) -> Stream {
+  if @position(reader) is none { return self }
+  Stream { ..self, positions: @positions.with_item_at(reader, none) }
+}
+
+// How many bytes have been written that the reader hasn't had.
+pub spec fn Stream.unread(self, reader: Int) -> Int {
+  position = @position(reader) else return 0
+  @bytes.size - position
+}
