@@ -34,7 +34,7 @@ pub type Device {
   claim every j in 0..@free.size {
     every i in 0..j { @free[i] != @free[j] }
   }
-  claim @labels.size == @in_use.size
+  claim @labels.size == @in_use.size and @bytes.size == @in_use.size * @block_size
   claim every method {
     @block_size == old @block_size and @block_count == old @block_count
   }
@@ -51,9 +51,18 @@ pub spec fn Device.label(self, block: Block) -> Label? {
   if block < @in_use.size and @in_use[block] { @labels[block] } else { none }
 }
 
+// The bytes that are stored in a block, if it's allocated.
+pub spec fn Device.contents(self, block: Block) -> [u8] {
+  opaque
+
+  claim @label(block) is none or result.size == @block_size
+
+  if @label(block) is none { [] } else { @bytes[block * @block_size..(block + 1) * @block_size] }
+}
+
 // Whether a block is as it was in `before`.
 pub spec fn Device.kept(self, block: Block, before: Device) -> Bool {
-  @label(block) == before.label(block)
+  @label(block) == before.label(block) and @contents(block) == before.contents(block)
 }
 
 // Whether every block that another file had in `before` is as it was.
@@ -102,7 +111,10 @@ pub fn Device.recycle(edit self, block: Block) {
 
 pub fn Device.write(edit self, block: Block, offset: Size, bytes: [u8]) {
   require @is_allocated(block), offset + bytes.size <= @block_size
-  claim every other: Block { @kept(other, old self) }
+  claim @label(block) == (old self).label(block)
+  claim @contents(block)[..offset] == (old self).contents(block)[..offset]
+  claim @contents(block)[offset..offset + bytes.size] == bytes
+  claim every other: Block { other == block or @kept(other, old self) }
 
   start = block * @block_size + offset
   @bytes[start..start + bytes.size].copy_from(bytes)
@@ -110,6 +122,7 @@ pub fn Device.write(edit self, block: Block, offset: Size, bytes: [u8]) {
 
 pub fn Device.read(self, block: Block, offset: Size, edit buffer: [u8]) {
   require @is_allocated(block), offset + buffer.size <= @block_size
+  claim buffer == @contents(block)[offset..offset + buffer.size]
 
   start = block * @block_size + offset
   buffer.copy_from(@bytes[start..start + buffer.size])

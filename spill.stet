@@ -50,11 +50,18 @@ spec fn Spill.is_settled(self, block_size: Int) -> Bool {
     and every reader in 0..@cursors.size { not @is_done_with_block(reader, block_size) }
 }
 
-// Whether each block that the file holds is allocated, to this file, for that very place in it.
+// Whether each block that the file holds is allocated, to this file, for that very place in it, and
+// has the bytes that were written there.
 spec fn Spill.has_blocks_on(self, device: Device) -> Bool {
-  every i in 0..@held.size {
-    device.label(@held[i].block) == Label { owner: @owner, index: @recycled + i }
-  }
+  every i in 0..@held.size { @is_stored(@held[i], @recycled + i, device) }
+}
+
+spec fn Spill.is_stored(self, held: Held, index: Int, device: Device) -> Bool {
+  start = index * device.block_size
+  device.label(held.block) == Label { owner: @owner, index }
+    and held.size <= device.block_size
+    and 0 <= start <= @stream.bytes.size - held.size
+    and device.contents(held.block)[..held.size] == @stream.bytes[start..start + held.size]
 }
 
 // Whether the blocks' sizes and the cursors are those of the stream, cut into blocks of this size.
@@ -96,6 +103,28 @@ pub type Read =
   | bytes(Size)  // This many bytes are now at the start of the buffer.
   | not_yet      // The reader has had all that's been written, but the file isn't finished.
   | end
+
+internal spec fn Read.count(self) -> Int {
+  if self is :bytes(count) { count } else { 0 }
+}
+
+// Whether this is what a reader should be told, and the buffer now has as many of its next bytes as
+// fit, and is otherwise as it was.
+internal spec fn Read.is_right(
+  self,
+  stream: Stream,
+  reader: Int,
+  buffer: [u8],
+  before: [u8],
+) -> Bool {
+  unread = stream.unread(reader)
+  count = min(before.size, unread.size)
+  buffer == unread[..count] + before[count..] and match self {
+    :bytes(given) => unread.size > 0 and given == count
+    :not_yet => unread.size == 0 and not stream.is_finished
+    :end => unread.size == 0 and stream.is_finished
+  }
+}
 
 pub fn Spill.new(readers: Size, owner: Owner) -> Spill {
   claim result.blocks_held() == 0 and result.owner == owner
@@ -189,18 +218,15 @@ pub fn Spill.read(edit self, edit device: Device, reader: Size, edit buffer: [u8
   proved require @is_on(device)
   claim @is_on(device) and device.changed_only(@owner, old device)
   claim device.used - @blocks_held() == old device.used - (old self).blocks_held()
-  claim @stream == (old @stream).advanced(reader, min(buffer.size, (old @stream).unread(reader)))
-  claim match result {
-    :bytes(count) =>
-      (old @stream).unread(reader) > 0 and count == min(buffer.size, (old @stream).unread(reader))
-    :not_yet => (old @stream).unread(reader) == 0 and not @is_finished
-    :end => (old @stream).unread(reader) == 0 and @is_finished
-  }
+  claim @stream == (old @stream).advanced(reader, result.count())
+  claim result.is_right(old @stream, reader, buffer, old buffer)
 
   var done = 0
   loop {
     invariant @is_open(reader) and @stream == (old @stream).advanced(reader, done)
     invariant done == 0 or 0 < done < buffer.size
+    invariant buffer[..done] == (old @stream).unread(reader)[..done]
+    invariant buffer[done..] == (old buffer)[done..]
     invariant @is_on(device) and device.changed_only(@owner, old device)
 
     edit cursor = @cursors[reader] else panic("reading doesn't close a reader")
@@ -294,17 +320,13 @@ fn Spill.recycle_passed(edit self, edit device: Device) {
     prove every i in 1..@held.size { @held[i].block != @held[0].block }
     spec held_before = @held.items()
     device.recycle(oldest.block)
-    prove every i in 1..held_before.size {
-      device.label(held_before[i].block) == Label { owner: @owner, index: @recycled + i }
-    }
+    prove every i in 1..held_before.size { @is_stored(held_before[i], @recycled + i, device) }
 
     @held.pop_front()
     prove every i in 0..@held.size { @held[i] == held_before[i + 1] }
     @recycled += 1
     prove @held.size == held_before.size - 1
-    prove every i in 0..@held.size {
-      device.label(@held[i].block) == Label { owner: @owner, index: @recycled + i }
-    } by {
+    prove every i in 0..@held.size { @is_stored(@held[i], @recycled + i, device) } by {
       prove @held[i] == held_before[i + 1]
     }
   }

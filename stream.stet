@@ -31,8 +31,7 @@ pub spec fn Stream.closed(self, reader: Int) -> Stream {
   Stream { ..self, positions: @positions.with_item_at(reader, none) }
 }
 
-// How many bytes have been written that the reader hasn't had.
-pub spec fn Stream.unread(self, reader: Int) -> Int {
-  position = @position(reader) else return 0
-  @bytes.size - position
+// The bytes that have been written and that the reader hasn't had.
+pub spec fn Stream.unread(self, reader: Int) -> [u8] {
+  if @position(reader) is some(at) and 0 <= at <= @bytes.size { @bytes[at..] } else { [] }
 }
