@@ -49,7 +49,7 @@ runaway join fill it. Build and run it with `stet build demo/main.stet -o tmp/de
 | `cancel(query)` | Drops the query's files. |
 | `end_query(query)` | Drops the query's files and forgets it. Call it for every query, even a canceled one. |
 | `status(query)`, `blocks_held(query)` | Say whether a query is running or why it isn't, and how much it holds. |
-| `owns(query)` | Says whether this file system started the query. A file and a reader each have a `query` to ask about. |
+| `owns(query)` | Says whether this file system started the query. For the other handles, pass `file.query` or `reader.file.query`. |
 | `blocks_used()`, `peak_blocks_used()`, `block_size()`, `block_count()` | Describe the device. |
 
 `create`, `write`, `finish` and `read` fail with `:canceled`, `:out_of_space` or `:query_ended` once

@@ -8,6 +8,7 @@ pub module
 import idmap { Id, IdMap }
 import ./device { Device }
 import ./spill
+import ./stream { Stream }
 import ./workspace { FileId, Workspace }
 
 pub type Positive = device.Positive
@@ -17,7 +18,7 @@ pub type Read = spill.Read
 // never reaches anything else. Each carries its file system's id, and any other refuses it.
 pub type Query { system: Int, id: Id<Entry> }
 pub type File { pub readonly query: Query, pub readonly readers: Size, id: FileId }
-pub type Reader { pub readonly query: Query, file: FileId, number: Size }
+pub type Reader { pub readonly file: File, pub readonly number: Size }
 
 Query is Equal
 File is Equal
@@ -140,6 +141,18 @@ pub fn FileSystem.end_query(edit self, query: Query) {
 // have all passed it or closed, so close any that turn out not to be needed.
 pub fn FileSystem.create(edit self, query: Query, readers: Size = 1) -> File fails Error {
   require @owns(query)
+  claim fails == (@status(query) != :running)
+  claim if fails error {
+    error == refusal(@status(query)) and identical(self, old self)
+  }
+
+  claim if succeeds {
+    result.query == query
+      and result.readers == readers
+      and (old self).stream(result) is none
+      and @stream(result) == Stream.empty(readers)
+      and @changed_only_file(result, old self)
+  }
 
   edit workspace = workspace_of(edit @queries, query)
   File { query, readers, id: workspace.create(readers) }
@@ -149,14 +162,24 @@ pub fn FileSystem.create(edit self, query: Query, readers: Size = 1) -> File fai
 // same reader, wherever it has got to.
 pub fn File.reader(self, number: Size = 0) -> Reader {
   require number < @readers
+  claim result.file == self and result.number == number
 
-  Reader { query: @query, file: @id, number }
+  Reader { file: self, number }
 }
 
 // Appends all of the bytes. Each time that it needs a block and none is free, it cancels the query
 // holding the most. If that's the file's own query, it fails with `:out_of_space`.
 pub fn FileSystem.write(edit self, file: File, bytes: [u8]) fails Error {
   require @owns(file.query)
+
+  // All of the bytes go on the end of the file, and no other file changes unless it's dropped.
+  claim if (old self).stream(file) is some(was) and not was.is_finished {
+    if succeeds { @stream(file) == was.appended(bytes) } else { fails :out_of_space }
+  } else {
+    fails and @stream(file) == (old self).stream(file) and @changed_only(file.query, old self)
+  }
+
+  claim @changed_only_file(file, old self)
 
   claim @canceled_fairly(file.query, old self)
 
@@ -174,7 +197,15 @@ pub fn FileSystem.write(edit self, file: File, bytes: [u8]) fails Error {
   var rest = bytes
   loop {
     invariant @id == old @id and @block_count() == (old self).block_count()
-    invariant @canceled_fairly(file.query, old self)
+    invariant @canceled_fairly(file.query, old self) and @changed_only_file(file, old self)
+    invariant rest.size <= bytes.size and rest == bytes[bytes.size - rest.size..]
+    invariant if (old self).stream(file) is some(was) and not was.is_finished {
+      @status(file.query) != :running
+        or @stream(file) == was.appended(bytes[..bytes.size - rest.size])
+    } else {
+      identical(self, old self)
+    }
+
     invariant if @status(file.query) == (old self).status(file.query) {
       @blocks_held(file.query) >= (old self).blocks_held(file.query)
     } else {
@@ -195,6 +226,11 @@ pub fn FileSystem.write(edit self, file: File, bytes: [u8]) fails Error {
 // Says that nothing more will be written, so that the file's readers can reach its end.
 pub fn FileSystem.finish(edit self, file: File) fails Error {
   require @owns(file.query)
+  claim fails == (@status(file.query) != :running)
+  claim if fails error { error == refusal(@status(file.query)) }
+  claim @stream(file)
+    == if (old self).stream(file) is some(was) { was.finished().unless_spent() } else { none }
+  claim @changed_only_file(file, old self)
 
   edit workspace = workspace_of(edit @queries, file.query)
   workspace.finish(edit @device, file.id)
@@ -202,22 +238,44 @@ pub fn FileSystem.finish(edit self, file: File) fails Error {
 
 // Copies the reader's next bytes to the buffer. It fills the buffer unless there are too few.
 pub fn FileSystem.read(edit self, reader: Reader, edit buffer: [u8]) -> Read fails Error {
-  require @owns(reader.query)
+  require @owns(reader.file.query)
 
   // A file that was dropped never seems to have ended.
-  claim if (old self).status(reader.query) != :running { fails }
+  claim if (old self).status(reader.file.query) != :running { fails }
+  claim if fails error {
+    error == (refusal(@status(reader.file.query)) else :reader_closed)
+  }
 
-  edit workspace = workspace_of(edit @queries, reader.query)
-  workspace.read(edit @device, reader.file, reader.number, edit buffer)
+  // An open reader gets exactly its next bytes, and nothing changes but its position.
+  claim if (old self).stream(reader.file) is some(was) and was.position(reader.number) is not none {
+    succeeds
+      and result.is_right(was, reader.number, buffer, old buffer)
+      and @stream(reader.file) == was.advanced(reader.number, result.count())
+  } else {
+    fails and @stream(reader.file) == (old self).stream(reader.file) and buffer == old buffer
+  }
+
+  claim @changed_only_file(reader.file, old self)
+
+  edit workspace = workspace_of(edit @queries, reader.file.query)
+  workspace.read(edit @device, reader.file.id, reader.number, edit buffer)
     else fail Error.reader_closed
 }
 
 // Gives up whatever the reader has yet to read. It's safe to call at any time, and more than once.
 pub fn FileSystem.close(edit self, reader: Reader) {
-  require @owns(reader.query)
+  require @owns(reader.file.query)
+  claim @stream(reader.file)
+    == if (old self).stream(reader.file) is some(was) {
+      was.closed(reader.number).unless_spent()
+    } else {
+      none
+    }
 
-  edit entry = @queries.get(reader.query.id) else return
-  entry.workspace.close(edit @device, reader.file, reader.number)
+  claim @changed_only_file(reader.file, old self)
+
+  edit entry = @queries.get(reader.file.query.id) else return
+  entry.workspace.close(edit @device, reader.file.id, reader.number)
 }
 
 // Returns a running query's files.
@@ -249,6 +307,21 @@ fn FileSystem.stop(edit self, query: Query, status: Status) {
   edit entry = @queries.at(query.id)
   entry.status = status
   replace(edit entry.workspace, Workspace.new(query.id.number())).discard(edit @device)
+}
+
+// The stream of a file, unless it has been forgotten or its query has stopped.
+internal spec fn FileSystem.stream(self, file: File) -> Stream? {
+  entry = @queries.get(file.query.id) else return none
+  if entry.status == :running { entry.workspace.stream(file.id) } else { none }
+}
+
+// Whether every other file has the stream that it had in `before`, unless its query has stopped.
+spec fn FileSystem.changed_only_file(self, file: File, before: FileSystem) -> Bool {
+  every other: File {
+    if @owns(other.query) and @status(other.query) == :running {
+      (other.query == file.query and other.id == file.id) or @stream(other) == before.stream(other)
+    }
+  }
 }
 
 // Whether all of one query's blocks have been freed since `before`, and every other query is as it

@@ -41,6 +41,8 @@ spec fn Spill.is_trimmed(self) -> Bool { @held.size == 0 or cursors_at(@cursors,
 
 // Whether the file is stored on this device, and keeps no block that it could have given back.
 pub spec fn Spill.is_on(self, device: Device) -> Bool {
+  opaque
+
   @has_blocks_on(device) and @is_settled(device.block_size)
 }
 
@@ -140,6 +142,23 @@ pub fn Spill.new(readers: Size, owner: Owner) -> Spill {
   }
 }
 
+// What the file's own fields say is what its stream says.
+pub proof fn Spill.agrees_with_stream(self, device: Device) {
+  require @is_on(device)
+  claim if @is_spent() { @blocks_held() == 0 }
+  claim @is_finished == @stream.is_finished and @is_spent() == (@stream.unless_spent() is none)
+  claim every reader: Size { @is_open(reader) == (@stream.position(reader) is not none) }
+}
+
+// A change to one file's blocks leaves every other file stored as it was.
+pub proof fn Spill.stays_on(self, owner: Owner, device: Device, before: Device) {
+  about @is_on(before), device.changed_only(owner, before)
+
+  require @is_on(before) and device.changed_only(owner, before) and owner != @owner
+
+  claim @is_on(device)
+}
+
 pub fn Spill.blocks_held(self) -> Size { @held.size }
 
 pub fn Spill.is_open(self, reader: Size) -> Bool {
@@ -147,11 +166,7 @@ pub fn Spill.is_open(self, reader: Size) -> Bool {
 }
 
 // Whether nobody can write to the file or read it any more.
-pub fn Spill.is_spent(self) -> Bool {
-  claim if result and @is_trimmed() { @blocks_held() == 0 }
-
-  @is_finished and @open_readers == 0
-}
+pub fn Spill.is_spent(self) -> Bool { @is_finished and @open_readers == 0 }
 
 // Appends as many of the bytes as the device has room for, and returns how many that was.
 pub fn Spill.append(edit self, edit device: Device, bytes: [u8]) -> Size {
@@ -252,7 +267,7 @@ pub fn Spill.read(edit self, edit device: Device, reader: Size, edit buffer: [u8
 pub fn Spill.close(edit self, edit device: Device, reader: Size) {
   proved require @is_on(device)
   claim @is_on(device) and device.changed_only(@owner, old device)
-  claim @stream == (old @stream).closed(reader)
+  claim @stream == (old @stream).closed(reader) and @blocks_held() <= (old self).blocks_held()
   claim device.used - @blocks_held() == old device.used - (old self).blocks_held()
 
   if reader >= @cursors.size { return }

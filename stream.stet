@@ -35,3 +35,8 @@ pub spec fn Stream.closed(self, reader: Int) -> Stream {
 pub spec fn Stream.unread(self, reader: Int) -> [u8] {
   if @position(reader) is some(at) and 0 <= at <= @bytes.size { @bytes[at..] } else { [] }
 }
+
+// A stream that nobody can write or read any more is forgotten.
+pub spec fn Stream.unless_spent(self) -> Stream? {
+  if @is_finished and every position in @positions { position is none } { none } else { self }
+}

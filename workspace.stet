@@ -6,6 +6,7 @@
 import idmap { Id, IdMap }
 import ./device { Block, Device, Owner }
 import ./spill { Read, Spill }
+import ./stream { Stream }
 
 pub type FileId = Id<Spill>
 
@@ -20,8 +21,22 @@ pub type Workspace {
   }
   claim every method { @query == old @query }
 
+// The stream of a file that hasn't been forgotten.
+pub spec fn Workspace.stream(self, id: FileId) -> Stream? {
+  if @files.get(id) is some(file) { file.stream } else { none }
+}
+
+// Whether every file but one is as it was in `before`.
+pub spec fn Workspace.changed_only(self, id: FileId, before: Workspace) -> Bool {
+  every other: FileId {
+    other == id or identical(@files.get(other), before.files.get(other))
+  }
+}
+
 // Whether every block of every file is allocated to that file.
 pub spec fn Workspace.is_on(self, device: Device) -> Bool {
+  opaque
+
   every id: FileId {
     if @files.get(id) is some(file) { file.is_on(device) }
   }
@@ -43,18 +58,28 @@ pub fn Workspace.create(edit self, readers: Size) -> FileId {
     if (old self).is_on(device) { @is_on(device) }
   }
 
+  claim (old self).stream(result) is none and @stream(result) == Stream.empty(readers)
+  claim @changed_only(result, old self)
+
   @files.add_by(id => Spill.new(readers, Owner { query: @query, file: id.number() }))
 }
 
 // Returns how many of the bytes the device had room for, or none if the file is finished.
 pub fn Workspace.append(edit self, edit device: Device, id: FileId, bytes: [u8]) -> Size? {
   proved require @is_on(device)
-  claim @is_on(device) and spared_others(@query, device, old device)
+  claim @is_on(device) and spared_others(@query, device, old device) and @changed_only(id, old self)
+  claim if (old self).stream(id) is some(was) and not was.is_finished {
+    result is some(count) and count <= bytes.size and @stream(id) == was.appended(bytes[..count])
+  } else {
+    result is none and @stream(id) == (old self).stream(id)
+  }
+
   claim if result is some(count) and count != bytes.size { device.used == device.block_count }
   claim @blocks_held >= old @blocks_held
   claim device.used - @blocks_held == old device.used - old @blocks_held
 
   edit file = try @files.get(id)
+  proof file.agrees_with_stream(device)
   if file.is_finished { return none }
 
   before = file.blocks_held()
@@ -65,13 +90,16 @@ pub fn Workspace.append(edit self, edit device: Device, id: FileId, bytes: [u8])
 
 pub fn Workspace.finish(edit self, edit device: Device, id: FileId) {
   proved require @is_on(device)
-  claim @is_on(device) and spared_others(@query, device, old device)
+  claim @is_on(device) and spared_others(@query, device, old device) and @changed_only(id, old self)
+  claim @stream(id)
+    == if (old self).stream(id) is some(was) { was.finished().unless_spent() } else { none }
   claim device.used - @blocks_held == old device.used - old @blocks_held
 
   edit file = @files.get(id) else return
   before = file.blocks_held()
   file.finish(edit device)
   @blocks_held -= before - file.blocks_held()
+  proof file.agrees_with_stream(device)
   if file.is_spent() { _ = @files.remove(id) }
 }
 
@@ -84,10 +112,19 @@ pub fn Workspace.read(
   edit buffer: [u8],
 ) -> Read? {
   proved require @is_on(device)
-  claim @is_on(device) and spared_others(@query, device, old device)
+  claim @is_on(device) and spared_others(@query, device, old device) and @changed_only(id, old self)
+  claim if (old self).stream(id) is some(was) and was.position(reader) is not none {
+    result is some(found)
+      and found.is_right(was, reader, buffer, old buffer)
+      and @stream(id) == was.advanced(reader, found.count())
+  } else {
+    result is none and @stream(id) == (old self).stream(id) and buffer == old buffer
+  }
+
   claim device.used - @blocks_held == old device.used - old @blocks_held
 
   edit file = try @files.get(id)
+  proof file.agrees_with_stream(device)
   if not file.is_open(reader) { return none }
 
   before = file.blocks_held()
@@ -98,7 +135,9 @@ pub fn Workspace.read(
 
 pub fn Workspace.close(edit self, edit device: Device, id: FileId, reader: Size) {
   proved require @is_on(device)
-  claim @is_on(device) and spared_others(@query, device, old device)
+  claim @is_on(device) and spared_others(@query, device, old device) and @changed_only(id, old self)
+  claim @stream(id)
+    == if (old self).stream(id) is some(was) { was.closed(reader).unless_spent() } else { none }
   claim @blocks_held <= old @blocks_held
   claim device.used - @blocks_held == old device.used - old @blocks_held
 
@@ -106,6 +145,7 @@ pub fn Workspace.close(edit self, edit device: Device, id: FileId, reader: Size)
   before = file.blocks_held()
   file.close(edit device, reader)
   @blocks_held -= before - file.blocks_held()
+  proof file.agrees_with_stream(device)
   if file.is_spent() { _ = @files.remove(id) }
 }
 
@@ -138,4 +178,13 @@ proof fn Workspace.by_position(self, device: Device) {
   claim every j in 0..@files.values.size {
     every i in 0..j { @files.id_at(i).number() != @files.id_at(j).number() }
   }
+}
+
+// A change to one query's blocks leaves every other query's files stored as they were.
+pub proof fn Workspace.stays_on(self, query: u64, device: Device, before: Device) {
+  about @is_on(before), spared_others(query, device, before)
+
+  require @is_on(before) and spared_others(query, device, before) and query != @query
+
+  claim @is_on(device)
 }

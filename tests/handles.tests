@@ -32,8 +32,8 @@ fn make(call: Call, edit files: FileSystem, file: File) {
 test "file systems that have had the same calls tell their handles apart" {
   (first, mine) = with_one_file("same")
   (second, theirs) = with_one_file("same")
-  expect first.owns(mine.query) and second.owns(theirs.reader().query)
-  expect not first.owns(theirs.query) and not second.owns(mine.reader().query)
+  expect first.owns(mine.query) and second.owns(theirs.reader().file.query)
+  expect not first.owns(theirs.query) and not second.owns(mine.reader().file.query)
   expect mine != theirs and mine.query != theirs.query and mine.reader() != theirs.reader()
 }
 
