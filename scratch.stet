@@ -181,6 +181,14 @@ pub fn FileSystem.write(edit self, file: File, bytes: [u8]) fails Error {
 
   claim @changed_only_file(file, old self)
 
+  // Nobody is canceled if the free blocks are enough.
+  spec fits = (old self).stream(file) is some(stream)
+    and stream.blocks_to_append(bytes.size, (old self).device.block_size)
+      <= (old self).block_count() - (old self).blocks_used()
+  claim if fits {
+    @status(file.query) == :running and @changed_only(file.query, old self)
+  }
+
   claim @canceled_fairly(file.query, old self)
 
   // If it's the writer that's canceled, the blocks that it gave back are as many as any query has.
@@ -198,6 +206,7 @@ pub fn FileSystem.write(edit self, file: File, bytes: [u8]) fails Error {
   loop {
     invariant @id == old @id and @block_count() == (old self).block_count()
     invariant @canceled_fairly(file.query, old self) and @changed_only_file(file, old self)
+    invariant if fits { identical(self, old self) and rest == bytes }
     invariant rest.size <= bytes.size and rest == bytes[bytes.size - rest.size..]
     invariant if (old self).stream(file) is some(was) and not was.is_finished {
       @status(file.query) != :running
@@ -278,6 +287,16 @@ pub fn FileSystem.close(edit self, reader: Reader) {
   entry.workspace.close(edit @device, reader.file.id, reader.number)
 }
 
+// Between any two calls, a file holds a block exactly if an open reader has yet to pass it.
+pub proof fn FileSystem.holds_just_what_it_needs(self, file: File, index: Int) {
+  claim @holds_block(file, index)
+    == (@stream(file) is some(stream) and stream.needs_block(index, @block_size()))
+
+  if @queries.get(file.query.id) is some(entry) {
+    entry.workspace.holds_just_what_it_needs(file.id, index, @device)
+  }
+}
+
 // Returns a running query's files.
 fn workspace_of(queries: IdMap<Entry>, query: Query) -> edit Workspace fails Error {
   edit entry = queries.get(query.id) else fail Error.query_ended
@@ -313,6 +332,10 @@ fn FileSystem.stop(edit self, query: Query, status: Status) {
 internal spec fn FileSystem.stream(self, file: File) -> Stream? {
   entry = @queries.get(file.query.id) else return none
   if entry.status == :running { entry.workspace.stream(file.id) } else { none }
+}
+
+spec fn FileSystem.holds_block(self, file: File, index: Int) -> Bool {
+  @queries.get(file.query.id) is some(entry) and entry.workspace.holds_block(file.id, index)
 }
 
 // Whether every other file has the stream that it had in `before`, unless its query has stopped.

@@ -150,6 +150,16 @@ pub proof fn Spill.agrees_with_stream(self, device: Device) {
   claim every reader: Size { @is_open(reader) == (@stream.position(reader) is not none) }
 }
 
+// Whether the file still holds the block with this index, counting from its start.
+pub spec fn Spill.holds_block(self, index: Int) -> Bool {
+  @recycled <= index < @recycled + @held.size
+}
+
+pub proof fn Spill.holds_just_what_it_needs(self, index: Int, device: Device) {
+  require @is_on(device)
+  claim @holds_block(index) == @stream.needs_block(index, device.block_size)
+}
+
 // A change to one file's blocks leaves every other file stored as it was.
 pub proof fn Spill.stays_on(self, owner: Owner, device: Device, before: Device) {
   about @is_on(before), device.changed_only(owner, before)
@@ -175,6 +185,11 @@ pub fn Spill.append(edit self, edit device: Device, bytes: [u8]) -> Size {
   claim @is_on(device) and device.changed_only(@owner, old device)
   claim result == bytes.size or (result < bytes.size and device.used == device.block_count)
   claim @stream == (old @stream).appended(bytes[..result])
+  claim if (old @stream).blocks_to_append(bytes.size, device.block_size)
+      <= device.block_count - old device.used {
+    result == bytes.size
+  }
+
   claim @blocks_held() >= (old self).blocks_held()
   claim device.used - @blocks_held() == old device.used - (old self).blocks_held()
 
@@ -184,23 +199,38 @@ pub fn Spill.append(edit self, edit device: Device, bytes: [u8]) -> Size {
     return bytes.size
   }
 
+  spec (block_size, end) = (device.block_size, @recycled + @held.size)
+  prove (end - 1) * block_size < @stream.bytes.size <= end * block_size
+  prove @stream.bytes.size.ceil_div(block_size) == end
+
   var done = 0
   while done < bytes.size {
     invariant 0 <= done <= bytes.size and @stream == (old @stream).appended(bytes[..done])
-    invariant @is_on(device) and device.changed_only(@owner, old device)
+    invariant @has_blocks_on(device) and device.changed_only(@owner, old device)
+    invariant @is_settled(block_size)
+    invariant device.used - @held.size == old device.used - old @held.size
 
     if @held.is_empty() or @held[@held.size - 1].size == device.block_size {
+      prove @stream.bytes.size == (@recycled + @held.size) * block_size
+      prove (old @stream.bytes.size + bytes.size).ceil_div(block_size) > @recycled + @held.size
       spec label = Label { owner: @owner, index: @recycled + @held.size }
       block = device.allocate(proof_only(label)) else break
       @held.push_back(Held { block, size: 0, readers: replace(edit @caught_up, 0) })
     }
 
+    prove @has_blocks_on(device)
+    prove every i in 0..@held.size - 1 { @held[i].block != @held[@held.size - 1].block }
+    prove @stream.bytes.size
+      == (@recycled + @held.size - 1) * block_size + @held[@held.size - 1].size
     edit last = @held[@held.size - 1]
     count = min(device.block_size - last.size, bytes.size - done)
     device.write(last.block, last.size, bytes[done..done + count])
     last.size += count
     @stream = proof_only(@stream.appended(bytes[done..done + count]))
     done += count
+    prove @is_stored(@held[@held.size - 1], @recycled + @held.size - 1, device)
+    prove every i in 0..@held.size - 1 { @is_stored(@held[i], @recycled + i, device) }
+    prove @is_laid_out(block_size)
   }
 
   done

@@ -1,5 +1,7 @@
-// What a file is to those who use it, with no blocks or counts. The claims about files are written
+// What a file is to those who use it, with no device or counts. The claims about files are written
 // in these terms, and none of it is compiled.
+
+import ./device { Positive }
 
 pub spec data Stream {
   bytes: List<u8>,        // All that has been written.
@@ -39,4 +41,20 @@ pub spec fn Stream.unread(self, reader: Int) -> [u8] {
 // A stream that nobody can write or read any more is forgotten.
 pub spec fn Stream.unless_spent(self) -> Stream? {
   if @is_finished and every position in @positions { position is none } { none } else { self }
+}
+
+// Whether the block with this index has been written to, and an open reader has yet to pass it. A
+// reader passes a block at its last byte, or at the last byte of a finished file.
+pub spec fn Stream.needs_block(self, index: Int, block_size: Int) -> Bool {
+  0 <= index * block_size < @bytes.size and any reader in 0..@positions.size {
+    @positions[reader] is some(position)
+      and position < (index + 1) * block_size
+      and not (@is_finished and position == @bytes.size)
+  }
+}
+
+// How many more blocks it takes to append this many bytes.
+pub spec fn Stream.blocks_to_append(self, count: Int, block_size: Positive) -> Int {
+  if every position in @positions { position is none } { return 0 }
+  (@bytes.size + count).ceil_div(block_size) - @bytes.size.ceil_div(block_size)
 }

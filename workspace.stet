@@ -26,6 +26,10 @@ pub spec fn Workspace.stream(self, id: FileId) -> Stream? {
   if @files.get(id) is some(file) { file.stream } else { none }
 }
 
+pub spec fn Workspace.holds_block(self, id: FileId, index: Int) -> Bool {
+  @files.get(id) is some(file) and file.holds_block(index)
+}
+
 // Whether every file but one is as it was in `before`.
 pub spec fn Workspace.changed_only(self, id: FileId, before: Workspace) -> Bool {
   every other: FileId {
@@ -75,6 +79,11 @@ pub fn Workspace.append(edit self, edit device: Device, id: FileId, bytes: [u8])
   }
 
   claim if result is some(count) and count != bytes.size { device.used == device.block_count }
+  claim if (old self).stream(id) is some(was) and result is some(count) {
+    count == bytes.size
+      or was.blocks_to_append(bytes.size, device.block_size) > device.block_count - old device.used
+  }
+
   claim @blocks_held >= old @blocks_held
   claim device.used - @blocks_held == old device.used - old @blocks_held
 
@@ -187,4 +196,12 @@ pub proof fn Workspace.stays_on(self, query: u64, device: Device, before: Device
   require @is_on(before) and spared_others(query, device, before) and query != @query
 
   claim @is_on(device)
+}
+
+pub proof fn Workspace.holds_just_what_it_needs(self, id: FileId, index: Int, device: Device) {
+  require @is_on(device)
+  claim @holds_block(id, index)
+    == (@stream(id) is some(stream) and stream.needs_block(index, device.block_size))
+
+  if @files.get(id) is some(file) { file.holds_just_what_it_needs(index, device) }
 }
