@@ -83,7 +83,7 @@ pub fn Device.allocate(edit self, label: ProofOnly<Label>) -> Block? {
 
   claim every other: Block { result == other or @kept(other, old self) }
 
-  if @used == @block_count { return none }
+  if @used >= @block_count { return none }
 
   block = @free.pop() else {
     @bytes.grow_by(@block_size, 0)

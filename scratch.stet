@@ -5,6 +5,9 @@
 
 pub module
 
+must only panic explicitly
+must terminate
+
 import idmap { Id, IdMap }
 import ./device { Device }
 import ./spill
@@ -48,6 +51,7 @@ pub type Status = running | canceled | out_of_space | ended
 // A canceled query keeps its entry, with an empty workspace, so that its calls can say why they
 // fail. Only `end_query` removes one.
 type Entry { start_order: Size, status: Status = :running, workspace: Workspace }
+  where status != :ended
 
 pub unique type FileSystem {
   id: Int,  // It's random, since nothing else can tell two new file systems apart.
@@ -64,7 +68,7 @@ pub unique type FileSystem {
   // No block is lost: those in use are as many as the queries hold.
   claim @device.used == @queries.values.sum(entry => entry.workspace.blocks_held)
   claim every entry in @queries.values {
-    entry.status != :ended and (entry.status == :running or entry.workspace.blocks_held == 0)
+    entry.status == :running or entry.workspace.blocks_held == 0
   }
   claim every method {
     @id == old @id and @block_count() == (old self).block_count()
@@ -204,6 +208,7 @@ pub fn FileSystem.write(edit self, file: File, bytes: [u8]) fails Error {
 
   var rest = bytes
   loop {
+    decreases @queries.values.count(entry => entry.status == :running)
     invariant @id == old @id and @block_count() == (old self).block_count()
     invariant @canceled_fairly(file.query, old self) and @changed_only_file(file, old self)
     invariant if fits { identical(self, old self) and rest == bytes }
@@ -304,14 +309,16 @@ fn workspace_of(queries: IdMap<Entry>, query: Query) -> edit Workspace fails Err
     :running => entry.workspace
     :canceled => fail Error.canceled
     :out_of_space => fail Error.out_of_space
-    :ended => panic("an ended query has no entry")
+    :ended => never
   }
 }
 
 // Returns the query that holds the most blocks. Of several, it's the one that started last.
 fn FileSystem.largest_query(self) -> Query {
+  require @queries.size() > 0
+
   position = @queries.values.find_max_by(entry => (entry.workspace.blocks_held, entry.start_order))
-    else panic("the writer's own query is there")
+    else never
   Query { system: @id, id: @queries.id_at(position) }
 }
 

@@ -3,7 +3,7 @@
 // Each block counts the readers that are in it. Readers only move forward, so the oldest block has
 // been passed by everyone once its count is zero, and nothing has to search for the slowest reader.
 
-import ./device { Block, Device, Label, Owner }
+import ./device { Block, Device, Label, Owner, Positive }
 import ./stream { Stream }
 
 // A block of the file, with the number of bytes and of readers that are in it.
@@ -205,6 +205,7 @@ pub fn Spill.append(edit self, edit device: Device, bytes: [u8]) -> Size {
 
   var done = 0
   while done < bytes.size {
+    decreases bytes.size - done
     invariant 0 <= done <= bytes.size and @stream == (old @stream).appended(bytes[..done])
     invariant @has_blocks_on(device) and device.changed_only(@owner, old device)
     invariant @is_settled(block_size)
@@ -223,7 +224,7 @@ pub fn Spill.append(edit self, edit device: Device, bytes: [u8]) -> Size {
     prove @stream.bytes.size
       == (@recycled + @held.size - 1) * block_size + @held[@held.size - 1].size
     edit last = @held[@held.size - 1]
-    count = min(device.block_size - last.size, bytes.size - done)
+    count: Positive = min(device.block_size - last.size, bytes.size - done)
     device.write(last.block, last.size, bytes[done..done + count])
     last.size += count
     @stream = proof_only(@stream.appended(bytes[done..done + count]))
@@ -240,6 +241,7 @@ pub fn Spill.append(edit self, edit device: Device, bytes: [u8]) -> Size {
 pub fn Spill.finish(edit self, edit device: Device) {
   proved require @is_on(device)
   claim @is_on(device) and device.changed_only(@owner, old device)
+  claim @blocks_held() <= (old self).blocks_held()
   claim device.used - @blocks_held() == old device.used - (old self).blocks_held()
   claim @stream == (old @stream).finished()
 
@@ -262,6 +264,7 @@ pub fn Spill.read(edit self, edit device: Device, reader: Size, edit buffer: [u8
   require @is_open(reader)
   proved require @is_on(device)
   claim @is_on(device) and device.changed_only(@owner, old device)
+  claim @blocks_held() <= (old self).blocks_held()
   claim device.used - @blocks_held() == old device.used - (old self).blocks_held()
   claim @stream == (old @stream).advanced(reader, result.count())
   claim result.is_right(old @stream, reader, buffer, old buffer)
@@ -274,7 +277,7 @@ pub fn Spill.read(edit self, edit device: Device, reader: Size, edit buffer: [u8
     invariant buffer[done..] == (old buffer)[done..]
     invariant @is_on(device) and device.changed_only(@owner, old device)
 
-    edit cursor = @cursors[reader] else panic("reading doesn't close a reader")
+    edit cursor = @cursors[reader] else never
     Held { block, size, .. } = @held.get(cursor.index - @recycled) else break
     if cursor.offset == size { break }
 
@@ -327,7 +330,7 @@ fn Spill.pass_block(edit self, edit device: Device, reader: Size) {
   proved require @has_blocks_on(device) and @is_laid_out(device.block_size)
   proved require @is_done_with_block(reader, device.block_size)
   claim @has_blocks_on(device) and device.changed_only(@owner, old device)
-  claim @is_laid_out(device.block_size) and @is_trimmed()
+  claim @is_laid_out(device.block_size) and @is_trimmed() and @held.size <= old @held.size
   claim device.used - @blocks_held() == old device.used - (old self).blocks_held()
   claim every other in 0..@cursors.size {
     if @is_done_with_block(other, device.block_size) {
@@ -335,8 +338,10 @@ fn Spill.pass_block(edit self, edit device: Device, reader: Size) {
     }
   }
 
-  Cursor { index, .. } = @cursors[reader] else panic("only an open reader moves")
-  @cursors[reader] = Cursor { index: index + 1, offset: 0 }
+  edit cursor = @cursors[reader] else never
+  index = cursor.index
+  cursor.index += 1
+  cursor.offset = 0
   @readers_in(index) -= 1
   @readers_in(index + 1) += 1
   @recycle_passed(edit device)
@@ -344,13 +349,15 @@ fn Spill.pass_block(edit self, edit device: Device, reader: Size) {
 
 // The count of the readers whose cursors have this index.
 fn Spill.readers_in(self, index: Size) -> edit Size {
+  require @recycled <= index <= @recycled + @held.size
+
   if index - @recycled == @held.size { @caught_up } else { @held[index - @recycled].readers }
 }
 
 fn Spill.recycle_passed(edit self, edit device: Device) {
   proved require @has_blocks_on(device) and @is_laid_out(device.block_size)
   claim @has_blocks_on(device) and device.changed_only(@owner, old device)
-  claim @is_laid_out(device.block_size) and @is_trimmed()
+  claim @is_laid_out(device.block_size) and @is_trimmed() and @held.size <= old @held.size
   claim device.used - @blocks_held() == old device.used - (old self).blocks_held()
   claim @recycled >= old @recycled
     and @held.items() == (old @held).items()[@recycled - old @recycled..]

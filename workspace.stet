@@ -70,7 +70,7 @@ pub fn Workspace.create(edit self, readers: Size) -> FileId {
 
 // Returns how many of the bytes the device had room for, or none if the file is finished.
 pub fn Workspace.append(edit self, edit device: Device, id: FileId, bytes: [u8]) -> Size? {
-  proved require @is_on(device)
+  proved require @is_on(device) and @blocks_held <= device.used
   claim @is_on(device) and spared_others(@query, device, old device) and @changed_only(id, old self)
   claim if (old self).stream(id) is some(was) and not was.is_finished {
     result is some(count) and count <= bytes.size and @stream(id) == was.appended(bytes[..count])
