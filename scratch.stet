@@ -71,7 +71,9 @@ pub unique type FileSystem {
     entry.status == :running or entry.workspace.blocks_held == 0
   }
   claim every method {
-    @id == old @id and @block_count() == (old self).block_count()
+    @id == old @id
+      and @block_size() == (old self).block_size()
+      and @block_count() == (old self).block_count()
   }
   // No other call stops a query.
   claim every pub method except [start_query, write, cancel, end_query] {
@@ -82,6 +84,9 @@ pub unique type FileSystem {
 
 // Makes an empty file system, on a device with this many blocks of this many bytes.
 pub fn FileSystem.new(block_size: Positive, block_count: Positive) -> FileSystem uses Random {
+  claim result.block_size() == block_size and result.block_count() == block_count
+  claim result.blocks_used() == 0
+
   FileSystem { id: Random.below(Int.max_value()), device: Device.new(block_size, block_count) }
 }
 
@@ -170,6 +175,9 @@ pub fn File.reader(self, number: Size = 0) -> Reader {
 
   Reader { file: self, number }
 }
+
+// Whether two handles reach one file. For the handles that `create` returns, that's just `==`.
+internal fn File.is_same(self, other: File) -> Bool { @query == other.query and @id == other.id }
 
 // Appends all of the bytes. Each time that it needs a block and none is free, it cancels the query
 // holding the most. If that's the file's own query, it fails with `:out_of_space`.
@@ -349,7 +357,7 @@ spec fn FileSystem.holds_block(self, file: File, index: Int) -> Bool {
 spec fn FileSystem.changed_only_file(self, file: File, before: FileSystem) -> Bool {
   every other: File {
     if @owns(other.query) and @status(other.query) == :running {
-      (other.query == file.query and other.id == file.id) or @stream(other) == before.stream(other)
+      other.is_same(file) or @stream(other) == before.stream(other)
     }
   }
 }

@@ -1,0 +1,81 @@
+// Laws about many calls. Nothing imports this file, which is only here for its proofs.
+//
+// The claims on each call are written with a proof-only stream. This one keeps its own record of
+// what went in and what came out, so it doesn't depend on that stream meaning what it should.
+
+import ./scratch { File, FileSystem, Query, Reader }
+
+pub type Call =
+  | start_query
+  | cancel(Query)
+  | end_query(Query)
+  | create(Query, Size)
+  | write(File, List<u8>)
+  | finish(File)
+  | read(Reader, Size)
+  | close(Reader)
+
+// Creates a file, makes any calls on it and on other files and queries, and follows one of its
+// readers until that's closed or its query stops. The reader's reads never fail. They give the
+// bytes that were written, in order, and give all of them before they say :not_yet or :end.
+pub fn reader_gets_what_was_written(
+  edit files: FileSystem,
+  query: Query,
+  readers: Size,
+  number: Size,
+  calls: [Call],
+) -> Bool {
+  require files.owns(query) and files.status(query) == :running and number < readers
+  claim succeeds and result
+
+  file = files.create(query, readers)
+  var written = List<u8>(), received = List<u8>(), is_finished = false
+  for call in calls {
+    invariant files.owns(query) and received.is_prefix_of(written)
+    invariant files.stream(file) is some(stream)
+      and stream.bytes == written
+      and stream.is_finished == is_finished
+      and stream.position(number) == received.size
+
+    match call {
+      :start_query => _ = files.start_query()
+      :cancel(target) => files.cancel(target)
+      :end_query(target) => files.end_query(target)
+      :create(target, count) => _ = files.create(target, count) catch _ {}
+      :write(target, bytes) => {
+        files.write(target, bytes)
+        if target.is_same(file) { written.extend(bytes) }
+      } catch _ {}
+      :finish(target) => {
+        files.finish(target) catch _ {}
+        if target.is_same(file) { is_finished = true }
+      }
+      :read(reader, size) => {
+        is_followed = reader.file.is_same(file) and reader.number == number
+        var buffer = List.filled(size, u8(0))
+        found = files.read(reader, edit buffer) catch _ {
+          if is_followed { return false }
+          continue
+        }
+
+        if not is_followed { continue }
+        match found {
+          :bytes(count) => {
+            received.extend(buffer[..count])
+            if not written.starts_with(received) or (count == 0 and size > 0) { return false }
+          }
+          :not_yet => if is_finished or received != written { return false }
+          :end => if not is_finished or received != written { return false }
+        }
+      }
+      :close(reader) => {
+        if reader.file.is_same(file) and reader.number == number { break }
+        files.close(reader)
+      }
+    }
+
+    if files.status(query) != :running { break }
+  }
+
+  true
+}
