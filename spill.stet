@@ -248,7 +248,6 @@ pub fn Spill.finish(edit self, edit device: Device) {
   @is_finished = true
   @stream = proof_only(@stream.finished())
   for reader in 0..@cursors.size {
-    invariant @has_blocks_on(device) and device.changed_only(@owner, old device)
     invariant @is_laid_out(device.block_size) and @is_trimmed()
     invariant every done in 0..reader { not @is_done_with_block(done, device.block_size) }
 
@@ -364,22 +363,12 @@ fn Spill.recycle_passed(edit self, edit device: Device) {
 
   while @held.first() is some(oldest) and oldest.readers == 0 {
     invariant @has_blocks_on(device) and device.changed_only(@owner, old device)
-    invariant @is_laid_out(device.block_size)
-    invariant @recycled >= old @recycled
-      and @recycled + @held.size == old @recycled + old @held.size
-    invariant @held.items() == (old @held).items()[@recycled - old @recycled..]
 
-    prove every i in 1..@held.size { @held[i].block != @held[0].block }
     spec held_before = @held.items()
     device.recycle(oldest.block)
     prove every i in 1..held_before.size { @is_stored(held_before[i], @recycled + i, device) }
 
     @held.pop_front()
-    prove every i in 0..@held.size { @held[i] == held_before[i + 1] }
     @recycled += 1
-    prove @held.size == held_before.size - 1
-    prove every i in 0..@held.size { @is_stored(@held[i], @recycled + i, device) } by {
-      prove @held[i] == held_before[i + 1]
-    }
   }
 }

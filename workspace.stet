@@ -88,7 +88,6 @@ pub fn Workspace.append(edit self, edit device: Device, id: FileId, bytes: [u8])
   claim device.used - @blocks_held == old device.used - old @blocks_held
 
   edit file = try @files.get(id)
-  proof file.agrees_with_stream(device)
   if file.is_finished { return none }
 
   before = file.blocks_held()
@@ -133,7 +132,6 @@ pub fn Workspace.read(
   claim device.used - @blocks_held == old device.used - old @blocks_held
 
   edit file = try @files.get(id)
-  proof file.agrees_with_stream(device)
   if not file.is_open(reader) { return none }
 
   before = file.blocks_held()
@@ -167,7 +165,6 @@ pub fn Workspace.discard(take self, edit device: Device) {
   proof @by_position(device)
   for at, file in @files.values {
     invariant device.used == old device.used - @files.values[..at].sum(done => done.blocks_held())
-    invariant spared_others(@query, device, old device)
     invariant every i in at..@files.values.size { @files.values[i].is_on(device) }
 
     file.discard(edit device)
