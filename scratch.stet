@@ -50,8 +50,7 @@ pub type Status = running | canceled | out_of_space | ended
 
 // A canceled query keeps its entry, with an empty workspace, so that its calls can say why they
 // fail. Only `end_query` removes one.
-type Entry { start_order: Size, status: Status = :running, workspace: Workspace }
-  where status != :ended
+type Entry { status: Status = :running, workspace: Workspace } where status != :ended
 
 pub unique type FileSystem {
   id: Int,  // It's random, since nothing else can tell two new file systems apart.
@@ -62,7 +61,14 @@ pub unique type FileSystem {
   // Every block that a file holds is allocated to that file, so no other file has it.
   claim every id: Id<Entry> {
     if @queries.get(id) is some(entry) {
-      entry.workspace.query == id.number() and entry.workspace.is_on(@device)
+      entry.workspace.query <= @queries_started and entry.workspace.is_on(@device)
+    }
+  }
+  claim every a: Id<Entry> {
+    every b: Id<Entry> {
+      if a != b and @queries.get(a) is some(first) and @queries.get(b) is some(second) {
+        first.workspace.query != second.workspace.query
+      }
     }
   }
   // No block is lost: those in use are as many as the queries hold.
@@ -120,11 +126,7 @@ pub fn FileSystem.start_query(edit self) -> Query {
   claim @blocks_held(result) == 0 and @changed_only(result, old self)
 
   @queries_started += 1
-  id = @queries.add_by(new_id => {
-    Entry { start_order: @queries_started, workspace: Workspace.new(new_id.number()) }
-  })
-
-  Query { system: @id, id }
+  Query { system: @id, id: @queries.add(Entry { workspace: Workspace.new(@queries_started) }) }
 }
 
 // Drops all of a running query's files. Whatever it tries next fails with `:canceled`.
@@ -325,8 +327,9 @@ fn workspace_of(queries: IdMap<Entry>, query: Query) -> edit Workspace fails Err
 fn FileSystem.largest_query(self) -> Query {
   require @queries.size() > 0
 
-  position = @queries.values.find_max_by(entry => (entry.workspace.blocks_held, entry.start_order))
-    else never
+  position = @queries.values.find_max_by(
+    entry => (entry.workspace.blocks_held, entry.workspace.query)
+  ) else never
   Query { system: @id, id: @queries.id_at(position) }
 }
 
@@ -340,7 +343,8 @@ fn FileSystem.stop(edit self, query: Query, status: Status) {
 
   edit entry = @queries.at(query.id)
   entry.status = status
-  replace(edit entry.workspace, Workspace.new(query.id.number())).discard(edit @device)
+  emptied = Workspace.new(entry.workspace.query)
+  replace(edit entry.workspace, emptied).discard(edit @device)
 }
 
 // The stream of a file, unless it has been forgotten or its query has stopped.

@@ -13,7 +13,7 @@ pub type FileId = Id<Spill>
 pub type Workspace {
   files: IdMap<Spill> = IdMap.new(),
   pub readonly blocks_held: Size = 0,
-  pub readonly query: u64,  // The number of the query's id.
+  pub readonly query: Size,  // Queries are numbered in the order that they start.
 }
   claim @blocks_held == @files.values.sum(file => file.blocks_held())
   claim every id: FileId {
@@ -47,7 +47,7 @@ pub spec fn Workspace.is_on(self, device: Device) -> Bool {
 }
 
 // Whether every block that another query had in `before` is as it was.
-pub spec fn spared_others(query: u64, device: Device, before: Device) -> Bool {
+pub spec fn spared_others(query: Size, device: Device, before: Device) -> Bool {
   device.block_size == before.block_size and every block: Block {
     if before.label(block) is some(label) and label.owner.query != query {
       device.kept(block, before)
@@ -55,7 +55,7 @@ pub spec fn spared_others(query: u64, device: Device, before: Device) -> Bool {
   }
 }
 
-pub fn Workspace.new(query: u64) -> Workspace { Workspace { query } }
+pub fn Workspace.new(query: Size) -> Workspace { Workspace { query } }
 
 pub fn Workspace.create(edit self, readers: Size) -> FileId {
   claim every device: Device {
@@ -187,7 +187,7 @@ proof fn Workspace.by_position(self, device: Device) {
 }
 
 // A change to one query's blocks leaves every other query's files stored as they were.
-pub proof fn Workspace.stays_on(self, query: u64, device: Device, before: Device) {
+pub proof fn Workspace.stays_on(self, query: Size, device: Device, before: Device) {
   about @is_on(before), spared_others(query, device, before)
 
   require @is_on(before) and spared_others(query, device, before) and query != @query
