@@ -72,23 +72,44 @@ file's readers, and running out of space looks at each query that hasn't been en
 
 ## What's proved
 
-- The device never hands out a block that's in use, and refuses only when all of them are.
-- A file lets go of a block only when no open reader is in it or before it, and keeps none behind its
-  slowest open reader. A reader moves on from a block only from the end of its bytes, and only if it's
-  full or the file is finished.
-- The number of blocks in use is always the total that the queries' files hold, and a canceled query
-  holds none.
-- `cancel` and `end_query` free as many blocks as the query held, and leave every other query's
-  bookkeeping as it was.
-- A query is canceled for space only when the device is full and no query holds more. A write never
-  cancels another query that holds nothing.
-- Every read fails once its query is canceled or ended, so a dropped file never seems complete.
+These hold for any block size and any sequence of calls. stream.stet says what a file is, the claims
+on the calls in scratch.stet are written in its terms, and proved.stet puts them together.
+
+- **The bytes.** While a reader is open and its query is running, its reads succeed and give exactly
+  the bytes written, in order, whatever is done to other files and queries. A read gives as many as
+  fit, and leaves the rest of the buffer alone. It says `:end` only when a finished file has been
+  read in full, and `:not_yet` only when an unfinished one has.
+- **Whose blocks.** Every block that a file holds is allocated to that file, so no two files ever
+  share one. The number in use is always the total that the files hold.
+- **When a block is free.** Between calls, a running query's file holds a block exactly if an open
+  reader has yet to pass it. A reader passes a block at its last byte, or at the last byte of a
+  finished file.
+- **Canceling.** `cancel` and `end_query` free all of the query's blocks, and leave every other
+  query and its bytes as they were. A canceled query holds nothing, and its `create`, `write`,
+  `finish` and `read` fail with the reason, so a dropped file never seems complete.
+- **Running out of space.** If the free blocks are enough for a write to a running query's unfinished
+  file, it succeeds and cancels nobody. Otherwise it cancels a query only when the device is full and
+  no query holds more, and always as `:out_of_space`. Apart from `cancel` and `end_query`, no other
+  call stops a query.
+- **No panics or hangs,** apart from those in the next section. Every loop ends, and every index is
+  in range.
+
+The proofs take Stet's own libraries as correct, and don't cover running out of memory.
+
+## What's checked at run time
+
+A call panics if it's given another file system's handle, or if a file is asked for a reader that it
+didn't declare. File systems know their handles by a random 63-bit id, so two could share one by
+chance. That each call makes this check is tested, and not proved.
+
+`stet add` reports 4 unproved guards. Each is a counter that panics if it passes 2^56: the queries
+started, the blocks that a reader has passed, the blocks that a file has recycled, and the readers
+that are in one block.
 
 ## What's only tested
 
-That each reader receives exactly the bytes written, in order, is tested against a plain model with
-generated calls. So is the rest of what the proofs leave out: that the block given back to the device
-is the one that the file let go of, that a reader moves on as soon as it can, and who loses a tie. A
-merge's peak space and sharing between cores have their own tests. At run time, the device panics if
-a block is read, written or freed while it isn't allocated. The package isn't proved free of panics,
-and asking a file for a reader that it didn't declare is one.
+- Who loses a tie, and the value of `peak_blocks_used`, against a plain model with generated calls.
+  That model also checks the bytes, the blocks and the cancels again.
+- That the handle of an ended query or a forgotten file never reaches a newer one.
+- A merge's peak space, and the demo's sort.
+- Sharing between cores.

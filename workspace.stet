@@ -37,7 +37,7 @@ pub spec fn Workspace.changed_only(self, id: FileId, before: Workspace) -> Bool 
   }
 }
 
-// Whether every block of every file is allocated to that file.
+// Whether every file is stored on this device, in blocks of its own.
 pub spec fn Workspace.is_on(self, device: Device) -> Bool {
   opaque
 
