@@ -1,6 +1,6 @@
 // The bookkeeping takes memory for the blocks that are in use, and not for all that ever were.
 
-import scratch { FileSystem }
+import scratch { File, FileSystem }
 import tasks
 
 // Blocks of one byte make the bookkeeping as large as it can be, for the least work.
@@ -21,5 +21,49 @@ test "files that have been read to the end don't fill memory" {
     }
 
     expect files.blocks_used() == 0
+  })
+}
+
+// Each way that a file's blocks can be freed.
+type Way = read | close_slowest | cancel | out_of_space | end_query
+
+type FewBlocks = Size where it <= 20
+type ReadSize = Size where 1 <= it <= block_count
+
+fn skip(edit files: FileSystem, file: File, reader: Size, count: Size, read_size: ReadSize) {
+  var buffer = List.filled(read_size, u8(0))
+  for done in 0..count by read_size {
+    size = min(read_size, count - done)
+    expect files.read(file.reader(reader), edit buffer[..size]) == :bytes(size)
+  }
+}
+
+test "however a file's blocks are freed, their memory is too" (
+  is_finished: Bool,
+  unread: FewBlocks,
+  read_size: ReadSize,
+) {
+  way = each(Way.all)
+  tasks.isolated(limits, () => {
+    var files = FileSystem.new(1, block_count)
+    for _ in 0..64 {
+      used = files.blocks_used()
+      size = block_count - used
+      query = files.start_query()
+      file = files.create(query, readers: 2)
+      files.write(file, List.filled(size, u8(0)))
+      if is_finished { files.finish(file) }
+
+      skip(edit files, file, 0, size - unread, block_count)
+      match way {
+        :read => skip(edit files, file, 1, size - unread, read_size)
+        :close_slowest => files.close(file.reader(1))
+        :cancel => files.cancel(query)
+        :out_of_space => expect files.write(files.create(query), "a") fails :out_of_space
+        :end_query => files.end_query(query)
+      }
+
+      expect files.blocks_used() == used + if way is :read | :close_slowest { unread } else { 0 }
+    }
   })
 }
