@@ -23,11 +23,12 @@
 5. A query is canceled for space only when no block is free, and it's the one holding the most.
 6. A canceled query's readers get a failure, and never what looks like the end of the file.
 7. A handle never reaches a query or a file of another file system.
+8. A file's bookkeeping shrinks as its blocks are freed, even if its readers are never closed.
 
 ## Other rules
 - A file may declare no readers. Writes to a file with no open reader succeed, and take no space.
 - A reader stays open at the end of its file, and gets `:end` each time. A file's blocks are free by
-  then, but its record in memory stays until its readers are closed or its query stops.
+  then, but a small record stays in memory until its readers are closed or its query stops.
 - Reading into an empty buffer returns `:bytes(0)` if there's something to read.
 - `finish`, `close`, `cancel` and `end_query` can be repeated. A canceled query keeps the reason that
   it was first canceled for.

@@ -112,4 +112,5 @@ that are in one block.
   That model also checks the bytes, the blocks and the cancels again.
 - That the handle of an ended query or a forgotten file never reaches a newer one.
 - A merge's peak space, and the demo's sort.
+- That a file's bookkeeping gives back its memory as its blocks are freed.
 - Sharing between cores.

@@ -6,6 +6,9 @@
 import ./device { Block, Device, Label, Owner, Positive }
 import ./stream { Stream }
 
+// A deque with room for this few blocks isn't worth shrinking.
+const few_blocks = 16
+
 // A block of the file, with the number of bytes and of readers that are in it.
 type Held { block: Block, size: Size, readers: Size }
 
@@ -14,6 +17,7 @@ type Cursor { index: Size, offset: Size }
 
 pub type Spill {
   held: Deque<Held> = Deque(),
+  most_held: Size = 0,     // How large `held` has been since it last shrank.
   recycled: Size = 0,      // How many blocks came before those in `held`.
   cursors: List<Cursor?>,  // A reader that has closed has none.
   open_readers: Size,
@@ -361,6 +365,7 @@ fn Spill.recycle_passed(edit self, edit device: Device) {
   claim @recycled >= old @recycled
     and @held.items() == (old @held).items()[@recycled - old @recycled..]
 
+  @most_held = max(@most_held, @held.size)
   while @held.first() is some(oldest) and oldest.readers == 0 {
     invariant @has_blocks_on(device) and device.changed_only(@owner, old device)
 
@@ -370,5 +375,12 @@ fn Spill.recycle_passed(edit self, edit device: Device) {
 
     @held.pop_front()
     @recycled += 1
+  }
+
+  // A deque keeps its memory as it empties, and a file can outlive its blocks by a whole query.
+  // Waiting until three quarters have gone keeps the cost for each block constant.
+  if @most_held > few_blocks and @held.size < @most_held / 4 {
+    @held.shrink_to_fit()
+    @most_held = @held.size
   }
 }
