@@ -84,6 +84,8 @@ on the calls in scratch.stet are written in its terms, and proved.stet puts them
 - **When a block is free.** Between calls, a running query's file holds a block exactly if an open
   reader has yet to pass it. A reader passes a block at its last byte, or at the last byte of a
   finished file.
+- **Reuse.** A freed block is reused before the device stores another. So it stores just as many
+  blocks as have ever been in use at once, and never more than `block_count`.
 - **Canceling.** `cancel` and `end_query` free all of the query's blocks, and leave every other
   query and its bytes as they were. A canceled query holds nothing, and its `create`, `write`,
   `finish` and `read` fail with the reason, so a dropped file never seems complete.
@@ -108,8 +110,8 @@ that are in one block.
 
 ## What's only tested
 
-- Who loses a tie, and the value of `peak_blocks_used`, against a plain model with generated calls.
-  That model also checks the bytes, the blocks and the cancels again.
+- Who loses a tie, and that `peak_blocks_used` returns the device's peak, against a plain model with
+  generated calls. That model also checks the bytes, the blocks and the cancels again.
 - That the handle of an ended query or a forgotten file never reaches a newer one.
 - A merge's peak space, and the demo's sort.
 - That a file's bookkeeping gives back its memory as its blocks are freed.

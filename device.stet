@@ -35,9 +35,12 @@ pub type Device {
     every i in 0..j { @free[i] != @free[j] }
   }
   claim @labels.size == @in_use.size and @bytes.size == @in_use.size * @block_size
+  // Every freed block is reused before a new one is stored, so the device never outgrows its size.
+  claim @free.size + @used == @in_use.size and @in_use.size == @peak
   claim every method {
     @block_size == old @block_size and @block_count == old @block_count
   }
+  claim every method { @peak == max(old @peak, @used) }
 
 pub fn Device.new(block_size: Positive, block_count: Positive) -> Device {
   Device { block_size, block_count }
