@@ -90,9 +90,9 @@ on the calls in scratch.stet are written in its terms, and proved.stet puts them
   query and its bytes as they were. A canceled query holds nothing, and its `create`, `write`,
   `finish` and `read` fail with the reason, so a dropped file never seems complete.
 - **Running out of space.** If the free blocks are enough for a write to a running query's unfinished
-  file, it succeeds and cancels nobody. Otherwise it cancels a query only when the device is full and
-  no query holds more, and always as `:out_of_space`. Apart from `cancel` and `end_query`, no other
-  call stops a query.
+  file, it succeeds and cancels nobody. Otherwise it cancels a query only when the rest of the write
+  has no free block to go in, and no query holds more, counting the write so far as the writer's. The
+  reason is always `:out_of_space`. Apart from `cancel` and `end_query`, no other call stops a query.
 - **No panics or hangs,** apart from those in the next section. Every loop ends, and every index is
   in range.
 

@@ -212,6 +212,11 @@ pub fn FileSystem.write(edit self, file: File, bytes: [u8]) fails Error {
     }
   }
 
+  // Each cancel came only when the blocks that the writer could have were too few, and no other
+  // query was canceled in place of a writer that had grown larger.
+  spec needed = (old self).blocks_held_after(file, bytes.size)
+  claim @canceled_only_for(needed, file.query, old self)
+
   // It fails only because its query has stopped or its file is finished, and says which.
   claim if fails error { error == (refusal(@status(file.query)) else :file_finished) }
   claim if @status(file.query) != :running { fails }
@@ -221,6 +226,8 @@ pub fn FileSystem.write(edit self, file: File, bytes: [u8]) fails Error {
     decreases @queries.values.count(entry => entry.status == :running)
     invariant @id == old @id and @block_count() == (old self).block_count()
     invariant @canceled_fairly(file.query, old self) and @changed_only_file(file, old self)
+    invariant @canceled_only_for(needed, file.query, old self)
+    invariant @status(file.query) != :running or @blocks_held_after(file, rest.size) == needed
     invariant if fits { identical(self, old self) and rest == bytes }
     invariant rest.size <= bytes.size and rest == bytes[bytes.size - rest.size..]
     invariant if (old self).stream(file) is some(was) and not was.is_finished {
@@ -406,6 +413,33 @@ spec fn FileSystem.was_largest(self, victim: Query, writer: Query, before: FileS
   before.blocks_held(victim) > 0 and every other: Query {
     if @owns(other) and (other == writer or @status(other) == :running) {
       before.blocks_held(other) <= before.blocks_held(victim)
+    }
+  }
+}
+
+// How many blocks the file's query would hold once this many more bytes were written to the file.
+spec fn FileSystem.blocks_held_after(self, file: File, count: Int) -> Int {
+  require @owns(file.query)
+
+  stream = @stream(file) else return @blocks_held(file.query)
+  @blocks_held(file.query) + stream.blocks_to_append(count, @device.block_size)
+}
+
+// Whether each query that has stopped since `before` had to, for the writer to hold `needed`
+// blocks. The writer's room is what it holds and what's free. Without any one victim's blocks, that
+// would be too little, and no more than the victim held.
+spec fn FileSystem.canceled_only_for(self, needed: Int, writer: Query, before: FileSystem) -> Bool {
+  require @id == before.id and @owns(writer)
+
+  room = @blocks_held(writer) + @block_count() - @blocks_used()
+  every victim: Query {
+    if not @owns(victim) or @status(victim) == before.status(victim) {
+      true
+    } else if victim == writer {
+      room < needed
+    } else {
+      gained = before.blocks_held(victim)
+      room - gained < needed and room - gained <= gained
     }
   }
 }

@@ -195,6 +195,8 @@ pub fn Spill.append(edit self, edit device: Device, bytes: [u8]) -> Size {
   }
 
   claim @blocks_held() >= (old self).blocks_held()
+  claim @blocks_held() - (old self).blocks_held()
+    == (old @stream).blocks_to_append(result, device.block_size)
   claim device.used - @blocks_held() == old device.used - (old self).blocks_held()
 
   // Nobody is left to read them, so they needn't be stored.

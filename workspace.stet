@@ -84,6 +84,10 @@ pub fn Workspace.append(edit self, edit device: Device, id: FileId, bytes: [u8])
       or was.blocks_to_append(bytes.size, device.block_size) > device.block_count - old device.used
   }
 
+  claim if (old self).stream(id) is some(was) and result is some(count) {
+    @blocks_held - old @blocks_held == was.blocks_to_append(count, device.block_size)
+  }
+
   claim @blocks_held >= old @blocks_held
   claim device.used - @blocks_held == old device.used - old @blocks_held
 
