@@ -104,9 +104,9 @@ A call panics if it's given another file system's handle, or if a file is asked 
 didn't declare. File systems know their handles by a random 63-bit id, so two could share one by
 chance. That each call makes this check is tested, and not proved.
 
-`stet add` reports 4 unproved guards. Each is a counter that panics if it passes 2^56: the queries
-started, the blocks that a reader has passed, the blocks that a file has recycled, and the readers
-that are in one block.
+`stet add` reports one call of `panic`, in counter.stet. It's reached if a count passes 2^56: the
+queries started, the blocks that a reader has passed, the blocks that a file has recycled, or the
+readers that are in one block.
 
 ## What's only tested
 

@@ -9,6 +9,7 @@ must only panic explicitly
 must terminate
 
 import idmap { Id, IdMap }
+import ./counter
 import ./device { Device }
 import ./spill
 import ./stream { Stream }
@@ -90,6 +91,7 @@ pub unique type FileSystem {
 
 // Makes an empty file system, on a device with this many blocks of this many bytes.
 pub fn FileSystem.new(block_size: Positive, block_count: Positive) -> FileSystem uses Random {
+  claim never panics
   claim result.block_size() == block_size and result.block_count() == block_count
   claim result.blocks_used() == 0
 
@@ -109,6 +111,7 @@ pub fn FileSystem.owns(self, query: Query) -> Bool { query.system == @id }
 
 pub fn FileSystem.blocks_held(self, query: Query) -> Size {
   require @owns(query)
+  claim never panics
 
   entry = @queries.get(query.id) else return 0
   entry.workspace.blocks_held
@@ -116,22 +119,25 @@ pub fn FileSystem.blocks_held(self, query: Query) -> Size {
 
 pub fn FileSystem.status(self, query: Query) -> Status {
   require @owns(query)
+  claim never panics
 
   @queries.get(query.id)?.status else :ended
 }
 
 // Starts a query. Call `end_query` when it's over, even if it was canceled.
 pub fn FileSystem.start_query(edit self) -> Query {
+  claim never panics except [counter.next]
   claim @owns(result) and (old self).status(result) == :ended and @status(result) == :running
   claim @blocks_held(result) == 0 and @changed_only(result, old self)
 
-  @queries_started += 1
+  @queries_started = counter.next(@queries_started)
   Query { system: @id, id: @queries.add(Entry { workspace: Workspace.new(@queries_started) }) }
 }
 
 // Drops all of a running query's files. Whatever it tries next fails with `:canceled`.
 pub fn FileSystem.cancel(edit self, query: Query) {
   require @owns(query)
+  claim never panics
   claim @status(query)
     == if (old self).status(query) == :running { :canceled } else { (old self).status(query) }
   claim @dropped_only(query, old self)
@@ -142,6 +148,7 @@ pub fn FileSystem.cancel(edit self, query: Query) {
 // Drops any files that the query still has, and forgets it.
 pub fn FileSystem.end_query(edit self, query: Query) {
   require @owns(query)
+  claim never panics
   claim @status(query) == :ended and @dropped_only(query, old self)
 
   entry = @queries.remove(query.id) else return
@@ -152,6 +159,7 @@ pub fn FileSystem.end_query(edit self, query: Query) {
 // have all passed it or closed, so close any that turn out not to be needed.
 pub fn FileSystem.create(edit self, query: Query, readers: Size = 1) -> File fails Error {
   require @owns(query)
+  claim never panics
   claim fails == (@status(query) != :running)
   claim if fails error {
     error == refusal(@status(query)) and identical(self, old self)
@@ -173,6 +181,7 @@ pub fn FileSystem.create(edit self, query: Query, readers: Size = 1) -> File fai
 // same reader, wherever it has got to.
 pub fn File.reader(self, number: Size = 0) -> Reader {
   require number < @readers
+  claim never panics
   claim result.file == self and result.number == number
 
   Reader { file: self, number }
@@ -185,6 +194,7 @@ internal fn File.is_same(self, other: File) -> Bool { @query == other.query and 
 // holding the most. If that's the file's own query, it fails with `:out_of_space`.
 pub fn FileSystem.write(edit self, file: File, bytes: [u8]) fails Error {
   require @owns(file.query)
+  claim never panics
 
   // All of the bytes go on the end of the file, and no other file changes unless it's dropped.
   claim if (old self).stream(file) is some(was) and not was.is_finished {
@@ -257,6 +267,7 @@ pub fn FileSystem.write(edit self, file: File, bytes: [u8]) fails Error {
 // Says that nothing more will be written, so that the file's readers can reach its end.
 pub fn FileSystem.finish(edit self, file: File) fails Error {
   require @owns(file.query)
+  claim never panics except [counter.next]
   claim fails == (@status(file.query) != :running)
   claim if fails error { error == refusal(@status(file.query)) }
   claim @stream(file)
@@ -270,6 +281,7 @@ pub fn FileSystem.finish(edit self, file: File) fails Error {
 // Copies the reader's next bytes to the buffer. It fills the buffer unless there are too few.
 pub fn FileSystem.read(edit self, reader: Reader, edit buffer: [u8]) -> Read fails Error {
   require @owns(reader.file.query)
+  claim never panics except [counter.next]
 
   // A file that was dropped never seems to have ended.
   claim if (old self).status(reader.file.query) != :running { fails }
@@ -296,6 +308,7 @@ pub fn FileSystem.read(edit self, reader: Reader, edit buffer: [u8]) -> Read fai
 // Gives up whatever the reader has yet to read. It's safe to call at any time, and more than once.
 pub fn FileSystem.close(edit self, reader: Reader) {
   require @owns(reader.file.query)
+  claim never panics except [counter.next]
   claim @stream(reader.file)
     == if (old self).stream(reader.file) is some(was) {
       was.closed(reader.number).unless_spent()

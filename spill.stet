@@ -3,6 +3,7 @@
 // Each block counts the readers that are in it. Readers only move forward, so the oldest block has
 // been passed by everyone once its count is zero, and nothing has to search for the slowest reader.
 
+import ./counter
 import ./device { Block, Device, Label, Owner, Positive }
 import ./stream { Stream }
 
@@ -345,10 +346,10 @@ fn Spill.pass_block(edit self, edit device: Device, reader: Size) {
 
   edit cursor = @cursors[reader] else never
   index = cursor.index
-  cursor.index += 1
+  cursor.index = counter.next(index)
   cursor.offset = 0
   @readers_in(index) -= 1
-  @readers_in(index + 1) += 1
+  @readers_in(index + 1) = counter.next(@readers_in(index + 1))
   @recycle_passed(edit device)
 }
 
@@ -376,7 +377,7 @@ fn Spill.recycle_passed(edit self, edit device: Device) {
     prove every i in 1..held_before.size { @is_stored(held_before[i], @recycled + i, device) }
 
     @held.pop_front()
-    @recycled += 1
+    @recycled = counter.next(@recycled)
   }
 
   // A deque keeps its memory as it empties, and a file can outlive its blocks by a whole query.
