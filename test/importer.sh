@@ -1,5 +1,6 @@
 #!/bin/sh
-# Adds the package to a new program as README.md says to, and releases the example that's there.
+# Adds the package to a new program as README.md says to, and releases it. The program runs the
+# README's example, and makes every call, with claims of its own that rely on the package's.
 #
 # A release proves the package's claims again, without proofs/. A proof that only just passes here
 # can fail there, even though `stet prove deps` passes, and then no user can ship.
@@ -14,8 +15,48 @@ cd "$work/app"
 stet add "$package" local/scratch
 echo '  may use Random' >> package.stet
 
-sed -n '/^```stet$/,/^```$/{/^```/!p;}' "$package/README.md" > src/main.stet
+sed -n '/^```stet$/,/^```$/{/^```/!p;}' "$package/README.md" |
+  sed 's/^fn main/pub fn run/' > src/example.stet
+cat > src/main.stet <<'END'
+import local/scratch { FileSystem, Query }
+import ./example
+
+fn spill(edit files: FileSystem, query: Query) -> Bool {
+  require files.owns(query)
+  claim if succeeds { files.status(query) == :running and result }
+
+  var buffer = [u8(0); 3]
+  file = files.create(query)
+  files.write(file, "row")
+  files.finish(file)
+  found = files.read(file.reader(), edit buffer)
+  files.close(file.reader())
+  found == :bytes(3) and buffer[..] == "row".bytes
+}
+
+fn give_up(edit files: FileSystem, query: Query) {
+  require files.owns(query)
+  claim files.status(query) == :ended
+  claim files.blocks_used() == (old files).blocks_used() - (old files).blocks_held(query)
+
+  files.cancel(query)
+  files.end_query(query)
+}
+
+fn main() {
+  example.run()
+
+  var files = FileSystem.new(2, 4)
+  query = files.start_query()
+  Console.print("{spill(edit files, query)}")
+  give_up(edit files, query)
+  Console.print("{files.peak_blocks_used()} of {files.block_count()} by {files.block_size()}")
+}
+END
+
 stet release --fresh
 test "$(out/main)" = "rows that didn't fit in memory
 1 in use
-0 in use"
+0 in use
+true
+2 of 4 by 2"
