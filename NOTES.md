@@ -24,6 +24,7 @@
 6. A canceled query's readers get a failure, and never what looks like the end of the file.
 7. A handle never reaches a query or a file of another file system.
 8. A file's bookkeeping shrinks as its blocks are freed, even if its readers are never closed.
+9. A program that adds the package can be released.
 
 ## Other rules
 - A file may declare no readers. Writes to a file with no open reader succeed, and take no space.

@@ -7,7 +7,8 @@ the most blocks is canceled. All bookkeeping is in memory, and the device holds 
 
 Add it to a program with `stet add DIR local/scratch`, where DIR is this folder, and put
 `may use Random` below its line in package.stet. Each file system draws one random number, by which it
-knows its own handles.
+knows its own handles. Your release proves the package's claims again, which takes about 30 s the
+first time.
 
 ```stet
 import local/scratch { FileSystem }
@@ -116,3 +117,4 @@ readers that are in one block.
 - A merge's peak space, and the demo's sort.
 - That a file's bookkeeping gives back its memory as its blocks are freed.
 - Sharing between cores.
+- That a program which adds the package can be released, by test/importer.sh.

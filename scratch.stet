@@ -151,7 +151,16 @@ pub fn FileSystem.end_query(edit self, query: Query) {
   claim never panics
   claim @status(query) == :ended and @dropped_only(query, old self)
 
+  spec queries = @queries
   entry = @queries.remove(query.id) else return
+  spec (before, at) = (queries.values, queries.position_of(query.id))
+
+  // IdMap doesn't claim what becomes of its values, and an importer's release needs these steps.
+  prove identical(@queries.values, before.swap_removed(at)) by {
+    prove every i in 0..@queries.values.size { i == at or identical(@queries.values[i], before[i]) }
+    prove at == @queries.values.size or identical(@queries.values[at], before[before.size - 1])
+  }
+
   entry.workspace.discard(edit @device)
 }
 

@@ -112,7 +112,7 @@ pub fn Workspace.finish(edit self, edit device: Device, id: FileId) {
   file.finish(edit device)
   @blocks_held -= before - file.blocks_held()
   proof file.agrees_with_stream(device)
-  if file.is_spent() { _ = @files.remove(id) }
+  if file.is_spent() { forget(edit @files, id) }
 }
 
 // Returns none if the reader is closed.
@@ -157,7 +157,7 @@ pub fn Workspace.close(edit self, edit device: Device, id: FileId, reader: Size)
   file.close(edit device, reader)
   @blocks_held -= before - file.blocks_held()
   proof file.agrees_with_stream(device)
-  if file.is_spent() { _ = @files.remove(id) }
+  if file.is_spent() { forget(edit @files, id) }
 }
 
 // Gives back every block of every file.
@@ -172,6 +172,21 @@ pub fn Workspace.discard(take self, edit device: Device) {
     invariant every i in at..@files.values.size { @files.values[i].is_on(device) }
 
     file.discard(edit device)
+  }
+}
+
+fn forget(edit files: IdMap<Spill>, id: FileId) {
+  proved require files.has(id)
+  claim files.values.sum(file => file.blocks_held())
+    == (old files).values.sum(file => file.blocks_held()) - (old files).at(id).blocks_held()
+
+  spec (before, at) = (files.values, files.position_of(id))
+  _ = files.remove(id)
+
+  // IdMap doesn't claim what becomes of its values, and an importer's release needs these steps.
+  prove identical(files.values, before.swap_removed(at)) by {
+    prove every i in 0..files.values.size { i == at or identical(files.values[i], before[i]) }
+    prove at == files.values.size or identical(files.values[at], before[before.size - 1])
   }
 }
 
