@@ -207,6 +207,8 @@ pub fn Spill.append(edit self, edit device: Device, bytes: [u8]) -> Size {
   }
 
   spec (block_size, end) = (device.block_size, @recycled + @held.size)
+
+  // The stream ends in the last block that the file has taken.
   prove (end - 1) * block_size < @stream.bytes.size <= end * block_size
   prove @stream.bytes.size.ceil_div(block_size) == end
 
@@ -226,6 +228,7 @@ pub fn Spill.append(edit self, edit device: Device, bytes: [u8]) -> Size {
       @held.push_back(Held { block, size: 0, readers: replace(edit @caught_up, 0) })
     }
 
+    // The last block is none of the others, so writing to it leaves them as they were.
     prove @has_blocks_on(device)
     prove every i in 0..@held.size - 1 { @held[i].block != @held[@held.size - 1].block }
     prove @stream.bytes.size
@@ -324,7 +327,6 @@ pub fn Spill.discard(take self, edit device: Device) {
   claim device.changed_only(@owner, old device)
 
   for at, held in @held {
-    invariant device.changed_only(@owner, old device)
     invariant every i in at..@held.size { device.kept(@held[i].block, old device) }
 
     device.recycle(held.block)
