@@ -9,6 +9,10 @@
   spare the others, but it might not be the query holding the most.
 - **Has a reader passed a partly filled block once it has read all that's in it?** Only when the file
   is finished. Until then the writer may add to that block, so the file keeps it.
+- **Is one spare block for each run close enough to the data's size?** A block is kept until its last
+  byte is read, so 1,000 runs of one block peak at 1,982 blocks, and 1,000 runs of ten at 10,983. A
+  caller can use smaller blocks or merge fewer runs at once. The package could only do better by
+  reusing parts of blocks.
 - **Is it acceptable that a program has to grant the package `Random`?** Two file systems that have had
   the same calls are otherwise identical, so only a random id lets one refuse the other's handles. A
   program that already uses the package has to add `may use Random`, as `stet check` will tell it.

@@ -59,12 +59,14 @@ their query has stopped. Otherwise `write` can fail with `:file_finished`, and `
 is read or changed.
 
 A `FileSystem` has one owner. To share it between cores, make a `locked port` from it, as
-tests/sharing.tests does.
+tests/sharing.tests does. A panic inside that port ends the whole program, even under
+`tasks.isolated`, so ask `owns` first if a handle might be another file system's.
 
 ## Space and time
 
 Merging k runs needs at most k blocks more than the runs take. Sorting 128 MiB in 64 runs, with
-blocks of 4 KiB, peaks at 32,831 blocks for 32,768 of data.
+blocks of 4 KiB, peaks at 32,831 blocks for 32,768 of data. Runs of a single block are the worst
+case, and need nearly twice their size.
 
 test/large.stet times the package. On one core, writing 1 GiB and reading it back took 0.15 s in
 64 KiB pieces (0.3 to 0.9 s if the device's memory was new), and about 2 s in 16-byte pieces, or 15 ns
