@@ -54,7 +54,7 @@ fn main() {
 }
 END
 
-stet release --fresh
+stet release
 test "$(out/main)" = "rows that didn't fit in memory
 1 in use
 0 in use
