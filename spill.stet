@@ -1,28 +1,28 @@
-// One temporary file: the blocks that it still holds, and where each of its readers has got to.
+// One temporary file: the blocks that it still holds, and where its readers and marks are.
 //
-// Each block counts the readers that are in it. Readers only move forward, so the oldest block has
-// been passed by everyone once its count is zero, and nothing has to search for the slowest reader.
+// Each block counts the readers that are in it, and a mark counts as a reader that stands still. A
+// reader only goes back to a mark, so the oldest block has been passed for good once its count is
+// zero, and nothing has to search for the slowest reader or the earliest mark.
 
 import ./counter
 import ./device { Block, Device, Label, Owner, Positive }
+import ./marks { Cursor, MarkId, Marks }
 import ./stream { Stream }
 
 // A deque with room for this few blocks isn't worth shrinking.
 const few_blocks = 16
 
-// A block of the file, with the number of bytes and of readers that are in it.
+// A block of the file, with the number of bytes and of readers and marks that are in it.
 type Held { block: Block, size: Size, readers: Size }
-
-// A reader's place. The index counts blocks from the start of the file, even recycled ones.
-type Cursor { index: Size, offset: Size }
 
 pub type Spill {
   held: Deque<Held> = Deque(),
   most_held: Size = 0,     // How large `held` has been since it last shrank.
   recycled: Size = 0,      // How many blocks came before those in `held`.
   cursors: List<Cursor?>,  // A reader that has closed has none.
+  marks: Marks = Marks.new(),
   open_readers: Size,
-  caught_up: Size,  // How many readers have passed every block, and will start on the next one.
+  caught_up: Size,  // How many readers and marks have passed every block, and wait at the next one.
   pub readonly is_finished: Bool = false,
   pub readonly owner: ProofOnly<Owner>,
   pub readonly stream: ProofOnly<Stream>,
@@ -255,8 +255,11 @@ pub fn Spill.finish(edit self, edit device: Device) {
   claim device.used - @blocks_held() == old device.used - (old self).blocks_held()
   claim @stream == (old @stream).finished()
 
+  if @is_finished { return }
+
   @is_finished = true
   @stream = proof_only(@stream.finished())
+  @pass_marks_at_end(edit device)
   for reader in 0..@cursors.size {
     invariant @is_laid_out(device.block_size) and @is_trimmed()
     invariant every done in 0..reader { not @is_done_with_block(done, device.block_size) }
@@ -305,7 +308,36 @@ pub fn Spill.read(edit self, edit device: Device, reader: Size, edit buffer: [u8
   if done > 0 { :bytes(done) } else if @is_finished { :end } else { :not_yet }
 }
 
-// Closes a reader, so that no block waits for it. It does nothing if the reader is closed.
+// Marks the place where a reader stands.
+pub fn Spill.set_mark(edit self, reader: Size) -> MarkId {
+  require @is_open(reader)
+
+  cursor = @cursors[reader] else never
+  @readers_in(cursor.index) = counter.next(@readers_in(cursor.index))
+  @marks.add(reader, cursor)
+}
+
+// Moves a reader to one of its marks. It returns false if the mark has been released.
+pub fn Spill.return_to(edit self, edit device: Device, reader: Size, mark: MarkId) -> Bool {
+  require @is_open(reader)
+
+  to = @marks.get(reader, mark) else return false
+  from = @cursors[reader] else never
+  @cursors[reader] = to
+  @readers_in(from.index) -= 1
+  @readers_in(to.index) = counter.next(@readers_in(to.index))
+  @recycle_passed(edit device)
+  true
+}
+
+// Releases a mark, so that no block waits for it. It does nothing if the mark has gone.
+pub fn Spill.release(edit self, edit device: Device, reader: Size, mark: MarkId) {
+  cursor = @marks.remove(reader, mark) else return
+  @readers_in(cursor.index) -= 1
+  @recycle_passed(edit device)
+}
+
+// Closes a reader and releases its marks. It does nothing if the reader is closed.
 pub fn Spill.close(edit self, edit device: Device, reader: Size) {
   proved require @is_on(device)
   claim @is_on(device) and device.changed_only(@owner, old device)
@@ -317,6 +349,7 @@ pub fn Spill.close(edit self, edit device: Device, reader: Size) {
   @stream = proof_only(@stream.closed(reader))
   @open_readers -= 1
   @readers_in(cursor.index) -= 1
+  for marked in @marks.remove_all(reader) { @readers_in(marked.index) -= 1 }
   @recycle_passed(edit device)
 }
 
@@ -355,7 +388,18 @@ fn Spill.pass_block(edit self, edit device: Device, reader: Size) {
   @recycle_passed(edit device)
 }
 
-// The count of the readers whose cursors have this index.
+// Moves the marks at the end of a file that has just been finished out of its last block.
+fn Spill.pass_marks_at_end(edit self, edit device: Device) {
+  last = @held.last() else return
+  index = @recycled + @held.size - 1
+  end = Cursor { index, offset: last.size }
+  moved = @marks.move_all(end, Cursor { index: counter.next(index), offset: 0 })
+  @readers_in(index) -= moved
+  @caught_up += moved
+  @recycle_passed(edit device)
+}
+
+// The count of the readers and marks whose cursors have this index.
 fn Spill.readers_in(self, index: Size) -> edit Size {
   require @recycled <= index <= @recycled + @held.size
 

@@ -67,3 +67,44 @@ test "discarding a file frees what nobody has read" {
   spill.discard(edit device)
   expect device.used == 0
 }
+
+test "a reader can return to any byte, however the blocks are cut" {
+  (block_size, skipped) = (each(1..=5), each(1..10))
+  var device = Device.new(block_size, 10), spill = new_spill(1)
+  expect spill.append(edit device, "abcdefghij") == 10
+  _ = spill.next_text(edit device, 0, skipped)
+  used = device.used
+  mark = spill.set_mark(0)
+  for _ in 0..3 {
+    expect spill.next_text(edit device, 0, 10) == "abcdefghij"[skipped..] and device.used == used
+    expect spill.return_to(edit device, 0, mark)
+  }
+
+  spill.release(edit device, 0, mark)
+  expect not spill.return_to(edit device, 0, mark) and device.used == used
+}
+
+test "finishing a file passes the marks at its end, even if their reader has gone back" {
+  var device = Device.new(4, 1), spill = new_spill(1), buffer = [u8(0); 4]
+  expect spill.append(edit device, "ab") == 2
+  start = spill.set_mark(0)
+  expect spill.next_text(edit device, 0, 4) == "ab"
+  ends = [spill.set_mark(0), spill.set_mark(0)]
+  expect spill.return_to(edit device, 0, start)
+  spill.finish(edit device)
+  expect spill.return_to(edit device, 0, ends[each(0, 1)]) and device.used == 1
+  spill.release(edit device, 0, start)
+  expect device.used == 0 and spill.read(edit device, 0, edit buffer) == :end
+}
+
+test "closing a reader frees what its marks kept, and not what another's keep" {
+  var device = Device.new(2, 3), spill = new_spill(2)
+  expect spill.append(edit device, "abcdef") == 6
+  _ = spill.set_mark(0)
+  expect spill.next_text(edit device, 1, 4) == "abcd"
+  kept = spill.set_mark(1)
+  expect spill.next_text(edit device, 1, 4) == "ef"
+  spill.close(edit device, 0)
+  expect device.used == 1 and spill.return_to(edit device, 1, kept)
+  expect spill.next_text(edit device, 1, 4) == "ef"
+}
