@@ -1,7 +1,8 @@
 // A temporary file system for query spills, on a simulated device.
 //
 // Each file belongs to a query and declares its readers. A block is reused as soon as the last of
-// them has passed it, and when the device is full, the query holding the most blocks is canceled.
+// them has passed it, unless one has marked a place that needs it. When the device is full, the
+// query holding the most blocks is canceled.
 
 pub module
 
@@ -11,6 +12,7 @@ must terminate
 import idmap { Id, IdMap }
 import ./counter
 import ./device { Device }
+import ./marks { MarkId }
 import ./spill
 import ./stream { Stream }
 import ./workspace { FileId, Workspace }
@@ -18,15 +20,17 @@ import ./workspace { FileId, Workspace }
 pub type Positive = device.Positive
 pub type Read = spill.Read
 
-// These three are handles, which can be copied freely. One that has outlived what it stood for
+// These four are handles, which can be copied freely. One that has outlived what it stood for
 // never reaches anything else. Each carries its file system's id, and any other refuses it.
 pub type Query { system: Int, id: Id<Entry> }
 pub type File { pub readonly query: Query, pub readonly readers: Size, id: FileId }
 pub type Reader { pub readonly file: File, pub readonly number: Size }
+pub type Mark { pub readonly reader: Reader, id: MarkId }
 
 Query is Equal
 File is Equal
 Reader is Equal
+Mark is Equal
 
 pub type Error =
   | canceled      // The query was canceled by a call of `cancel`.
@@ -34,6 +38,7 @@ pub type Error =
   | query_ended
   | file_finished
   | reader_closed
+  | mark_released
 
 Error is Shown {
   fn text(self) -> Text {
@@ -43,6 +48,7 @@ Error is Shown {
       :query_ended => "the query has ended"
       :file_finished => "the file is finished, and can't be written to"
       :reader_closed => "the reader is closed"
+      :mark_released => "the mark has been released"
     }
   }
 }
@@ -314,7 +320,39 @@ pub fn FileSystem.read(edit self, reader: Reader, edit buffer: [u8]) -> Read fai
     else fail Error.reader_closed
 }
 
-// Gives up whatever the reader has yet to read. It's safe to call at any time, and more than once.
+// Marks the byte where the reader stands. Until it's released, the mark keeps the blocks that a
+// reader standing there would.
+pub fn FileSystem.set_mark(edit self, reader: Reader) -> Mark fails Error {
+  require @owns(reader.file.query)
+
+  edit workspace = workspace_of(edit @queries, reader.file.query)
+  id = workspace.set_mark(reader.file.id, reader.number) else fail Error.reader_closed
+  Mark { reader, id }
+}
+
+// Moves the mark's reader to the marked byte, whether that's back or forward. The mark stays.
+pub fn FileSystem.return_to(edit self, mark: Mark) fails Error {
+  require @owns(mark.reader.file.query)
+
+  Reader { file, number } = mark.reader
+  edit workspace = workspace_of(edit @queries, file.query)
+  has_returned =
+    workspace.return_to(edit @device, file.id, number, mark.id) else fail Error.reader_closed
+  if not has_returned { fail Error.mark_released }
+}
+
+// Gives up a mark, and leaves its reader where it is. It's safe to call at any time, and more than
+// once.
+pub fn FileSystem.release(edit self, mark: Mark) {
+  require @owns(mark.reader.file.query)
+
+  Reader { file, number } = mark.reader
+  edit entry = @queries.get(file.query.id) else return
+  entry.workspace.release(edit @device, file.id, number, mark.id)
+}
+
+// Gives up the reader's marks, and whatever it has yet to read. It's safe to call at any time, and
+// more than once.
 pub fn FileSystem.close(edit self, reader: Reader) {
   require @owns(reader.file.query)
   claim never panics except [counter.next]

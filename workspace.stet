@@ -5,6 +5,7 @@
 
 import idmap { Id, IdMap }
 import ./device { Block, Device, Owner }
+import ./marks { MarkId }
 import ./spill { Read, Spill }
 import ./stream { Stream }
 
@@ -142,6 +143,38 @@ pub fn Workspace.read(
   found = file.read(edit device, reader, edit buffer)
   @blocks_held -= before - file.blocks_held()
   found
+}
+
+// Returns none if the reader is closed.
+pub fn Workspace.set_mark(edit self, id: FileId, reader: Size) -> MarkId? {
+  edit file = try @files.get(id)
+  if not file.is_open(reader) { return none }
+
+  file.set_mark(reader)
+}
+
+// Returns whether the mark was still there, or none if the reader is closed.
+pub fn Workspace.return_to(
+  edit self,
+  edit device: Device,
+  id: FileId,
+  reader: Size,
+  mark: MarkId,
+) -> Bool? {
+  edit file = try @files.get(id)
+  if not file.is_open(reader) { return none }
+
+  before = file.blocks_held()
+  has_returned = file.return_to(edit device, reader, mark)
+  @blocks_held -= before - file.blocks_held()
+  has_returned
+}
+
+pub fn Workspace.release(edit self, edit device: Device, id: FileId, reader: Size, mark: MarkId) {
+  edit file = @files.get(id) else return
+  before = file.blocks_held()
+  file.release(edit device, reader, mark)
+  @blocks_held -= before - file.blocks_held()
 }
 
 pub fn Workspace.close(edit self, edit device: Device, id: FileId, reader: Size) {

@@ -1,10 +1,22 @@
 // A handle is refused by every file system but its own.
 
-import scratch { File, FileSystem }
+import scratch { File, FileSystem, Mark }
 import sim
 import tasks
 
-type Call = status | blocks_held | cancel | end_query | create | write | finish | read | close
+type Call =
+  | status
+  | blocks_held
+  | cancel
+  | end_query
+  | create
+  | write
+  | finish
+  | read
+  | close
+  | set_mark
+  | return_to
+  | release
 
 // Makes a file system whose only query has one file.
 fn with_one_file(text: Str) -> (FileSystem, File) {
@@ -14,7 +26,7 @@ fn with_one_file(text: Str) -> (FileSystem, File) {
   (files, file)
 }
 
-fn make(call: Call, edit files: FileSystem, file: File) {
+fn make(call: Call, edit files: FileSystem, file: File, mark: Mark) {
   var buffer = [u8(0); 4]
   match call {
     :status => _ = files.status(file.query)
@@ -26,6 +38,9 @@ fn make(call: Call, edit files: FileSystem, file: File) {
     :finish => files.finish(file)
     :read => _ = files.read(file.reader(), edit buffer)
     :close => files.close(file.reader())
+    :set_mark => _ = files.set_mark(file.reader())
+    :return_to => files.return_to(mark)
+    :release => files.release(mark)
   }
 }
 
@@ -37,14 +52,24 @@ test "file systems that have had the same calls tell their handles apart" {
   expect mine != theirs and mine.query != theirs.query and mine.reader() != theirs.reader()
 }
 
+test "a caller can ask whose mark it has" {
+  var (first, mine) = with_one_file("same")
+  var (second, theirs) = with_one_file("same")
+  (my_mark, their_mark) = (first.set_mark(mine.reader()), second.set_mark(theirs.reader()))
+  expect first.owns(my_mark.reader.file.query) and not first.owns(their_mark.reader.file.query)
+  expect my_mark != their_mark
+}
+
 test "every call takes its own file system's handle, and panics at another's" {
   (call, is_foreign) = (each(Call.all), each(false, true))
   sim.allow_panics(1)
   var has_panicked = false
   tasks.isolated(() => {
     var (files, mine) = with_one_file("mine")
-    (_, theirs) = with_one_file("theirs")
-    make(call, edit files, if is_foreign { theirs } else { mine })
+    var (other, theirs) = with_one_file("theirs")
+    (my_mark, their_mark) = (files.set_mark(mine.reader()), other.set_mark(theirs.reader()))
+    (file, mark) = if is_foreign { (theirs, their_mark) } else { (mine, my_mark) }
+    make(call, edit files, file, mark)
   }) catch tasks.StopReport(_) {
     has_panicked = true
   }
