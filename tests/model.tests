@@ -2,7 +2,7 @@
 // for ever, moves one byte at a time, and works out which blocks are needed whenever it's asked.
 
 import random
-import scratch { Error, File, FileSystem, Query, Read, Status }
+import scratch { Error, File, FileSystem, Mark, Query, Read, Status }
 
 // A reader's position is a count of bytes, or none once it has closed.
 data ModelFile {
@@ -12,27 +12,43 @@ data ModelFile {
   is_finished: Bool = false,
 }
 
+data ModelMark { file: Size, reader: Size, position: Int, is_released: Bool = false }
+
 data Model {
   block_size: Size,
   block_count: Size,
   statuses: List<Status> = [],
   files: List<ModelFile> = [],
+  marks: List<ModelMark> = [],
   peak: Int = 0,
 }
 
-// A block is needed until every reader has passed its end or closed.
-fn Model.blocks_needed(self, file: ModelFile) -> Int {
-  slowest = file.positions.filter_map(position => position).min() else return 0
+// A block is needed until every open reader and unreleased mark has passed its end.
+fn Model.blocks_needed(self, number: Size) -> Int {
+  file = @files[number]
+  var places = file.positions.filter_map(position => position)
+  for mark in @marks {
+    if mark.file == number and not mark.is_released { places.push(mark.position) }
+  }
+
+  slowest = places.min() else return 0
   if @statuses[file.query] != :running { return 0 }
   if file.is_finished and slowest == file.bytes.size { return 0 }
   file.bytes.size.ceil_div(@block_size) - slowest / @block_size
 }
 
 fn Model.held(self, query: Size) -> Int {
-  @files.sum(file => if file.query == query { @blocks_needed(file) } else { 0 })
+  var total = 0
+  for number, file in @files {
+    if file.query == query { total += @blocks_needed(number) }
+  }
+
+  total
 }
 
-fn Model.used(self) -> Int { @files.sum(file => @blocks_needed(file)) }
+fn Model.used(self) -> Int {
+  List.filled_by(@files.size, file => @blocks_needed(file)).sum()
+}
 
 table refusal(status: Status) -> Error? {
   :running      => none
@@ -81,6 +97,20 @@ fn Model.read(edit self, file: Size, reader: Size, edit buffer: [u8]) -> Read {
   :bytes(count)
 }
 
+fn Model.set_mark(edit self, file: Size, reader: Size) {
+  @check_running(@files[file].query)
+  position = @files[file].positions[reader] else fail Error.reader_closed
+  @marks.push(ModelMark { file, reader, position })
+}
+
+fn Model.return_to(edit self, mark: Size) {
+  ModelMark { file, reader, position, is_released } = @marks[mark]
+  @check_running(@files[file].query)
+  if @files[file].positions[reader] is none { fail Error.reader_closed }
+  if is_released { fail Error.mark_released }
+  @files[file].positions[reader] = position
+}
+
 type Readers = Size where it <= 3
 type Length = Size where it <= 12
 type BlockSize = Size where 1 <= it <= 5
@@ -96,6 +126,9 @@ type Step =
   | finish(u8)
   | read(u8, u8, Length)
   | close(u8, u8)
+  | set_mark(u8, u8)
+  | return_to(u8)
+  | release(u8)
 
 fn picked(pick: u8, count: Size) -> Size? {
   if count == 0 { none } else { count - 1 - Int(pick) % count }
@@ -114,6 +147,7 @@ type Pair {
   model: Model,
   queries: List<Query> = [],
   files: List<File> = [],
+  marks: List<Mark> = [],
   rng: random.Rng = random.new(1),
 }
 
@@ -170,6 +204,24 @@ fn Pair.apply(edit self, step: Step) {
       reader = picked(number, @files[file].readers) else return
       @real.close(@files[file].reader(reader))
       @model.files[file].positions[reader] = none
+      for edit mark in @model.marks {
+        if mark.file == file and mark.reader == reader { mark.is_released = true }
+      }
+    }
+    :set_mark(pick, number) => {
+      file = picked(pick, @files.size) else return
+      reader = picked(number, @files[file].readers) else return
+      expect outcome(() => @marks.push(@real.set_mark(@files[file].reader(reader))))
+        == outcome(() => @model.set_mark(file, reader))
+    }
+    :return_to(pick) => {
+      mark = picked(pick, @marks.size) else return
+      expect outcome(() => @real.return_to(@marks[mark])) == outcome(() => @model.return_to(mark))
+    }
+    :release(pick) => {
+      mark = picked(pick, @marks.size) else return
+      @real.release(@marks[mark])
+      @model.marks[mark].is_released = true
     }
   }
 }
@@ -212,4 +264,22 @@ fn busy_step(edit rng: random.Rng) -> Step {
 test "a long, busy run gives what the model gives" (size: BlockSize, count: BlockCount, seed: u32) {
   var pair = Pair.new(size, count), rng = random.new(seed)
   pair.run(List.filled_by(250, _ => busy_step(edit rng)))
+}
+
+fn marking_step(edit rng: random.Rng) -> Step {
+  match rng.below(10) {
+    0 | 1 => :set_mark(u8(rng.below(4)), u8(rng.below(3)))
+    2 | 3 => :return_to(u8(rng.below(8)))
+    4 => :release(u8(rng.below(8)))
+    else => busy_step(edit rng)
+  }
+}
+
+test "a busy run with marks gives what the model gives" (
+  size: BlockSize,
+  count: BlockCount,
+  seed: u32,
+) {
+  var pair = Pair.new(size, count), rng = random.new(seed)
+  pair.run([Step.start, :create(0, 2)] + List.filled_by(250, _ => marking_step(edit rng)))
 }

@@ -1,9 +1,20 @@
 // Several queries use one file system from different cores, in every order that a simulation finds.
 
 import cores
-import scratch { FileSystem, Query }
+import scratch { FileSystem, Query, Reader }
 
-locked port Spills = FileSystem { start_query, cancel, create, write, finish, read, blocks_used }
+locked port Spills = FileSystem {
+  start_query,
+  cancel,
+  create,
+  write,
+  finish,
+  read,
+  set_mark,
+  return_to,
+  release,
+  blocks_used,
+}
 
 type Ending = complete | canceled | out_of_space
 
@@ -48,5 +59,28 @@ test "a cancel from another core fails its own query or comes too late, and spar
 
     expect endings[0] is some(:complete) | some(:canceled)
     expect endings[1] == :complete and Spills.blocks_used() == 0
+  })
+}
+
+// Reads a finished file in groups of three bytes, each of them twice.
+fn read_twice(reader: Reader) -> Text {
+  var seen = List<u8>(), buffer = [u8(0); 3]
+  loop {
+    mark = Spills.set_mark(reader)
+    if Spills.read(reader, edit buffer) is :bytes(count) { seen.extend(buffer[..count]) }
+    Spills.return_to(mark)
+    Spills.release(mark)
+    :bytes(count) = Spills.read(reader, edit buffer) else return seen.utf8_lossy()
+    seen.extend(buffer[..count])
+  }
+}
+
+test "readers of one file on different cores each return to their own marks" {
+  simulate(only: [], () => with Spills = FileSystem.new(2, 4) {
+    file = Spills.create(Spills.start_query(), 3)
+    Spills.write(file, "abcdefg")
+    Spills.finish(file)
+    texts = cores.map([0, 1, 2], number => read_twice(file.reader(number)))
+    expect texts.all(text => text == "abcabcdefdefgg") and Spills.blocks_used() == 0
   })
 }
