@@ -2,6 +2,7 @@
 
 import random
 import scratch { FileSystem }
+import tasks
 import ../demo/sort
 
 const block_size = 4096
@@ -80,6 +81,55 @@ fn crowd(count: Size) {
   ensure(queries.count(query => files.status(query) == :running) == count, "half are canceled")
 }
 
+// Marks every byte of a file, and jumps between its two ends once for each mark.
+fn mark_every_byte(size: Size) {
+  var files = FileSystem.new(4, size / 4), byte = [u8(0); 1]
+  file = files.create(files.start_query())
+  files.write(file, List.filled_by(size, at => u8(at % 251)))
+  files.finish(file)
+  marks = List.filled_by(size, _ => {
+    mark = files.set_mark(file.reader())
+    ensure(files.read(file.reader(), edit byte) == :bytes(1), "a byte is read")
+    mark
+  })
+
+  for jump in reverse 0..size {
+    at = if jump % 2 == 0 { size - 1 - jump / 2 } else { jump / 2 }
+    files.return_to(marks[at])
+    ensure(files.read(file.reader(), edit byte) == :bytes(1), "a byte is read again")
+    ensure(byte[0] == at % 251, "it's the marked byte")
+  }
+
+  ensure(files.blocks_used() == size / 4, "the marks keep every block")
+  for at in reverse 1..size { files.release(marks[at]) }
+  ensure(files.blocks_used() == size / 4, "the first mark keeps every block")
+  files.release(marks[0])
+  ensure(files.blocks_used() == 0, "the last release frees them all")
+}
+
+// Sets and releases marks one at a time, in less memory than a thousand would take at once.
+fn passing_marks(count: Size) {
+  tasks.isolated(tasks.Limits { memory: 16 << 10 }, () => {
+    var files = FileSystem.new(4, 8)
+    reader = files.create(files.start_query()).reader()
+    for _ in 0..count { files.release(files.set_mark(reader)) }
+  })
+}
+
+fn mark_every_reader(readers: Size) {
+  var files = FileSystem.new(4, 1)
+  file = files.create(files.start_query(), readers)
+  files.write(file, "row")
+  marks = List.filled_by(readers, number => files.set_mark(file.reader(number)))
+  files.finish(file)
+  for mark in marks {
+    files.return_to(mark)
+    files.close(mark.reader)
+  }
+
+  ensure(files.blocks_used() == 0, "closing the readers releases their marks")
+}
+
 fn timed<E>(name: Str, load: fn() fails E) fails E {
   start = Clock.monotonic()
   load()
@@ -95,4 +145,7 @@ fn main() {
   timed("sorting 128 MiB in 64 runs", () => merge(64, 1 << 18))
   timed("a million small files", () => small_files(1_000_000))
   timed("10,000 cancels among 20,000 queries", () => crowd(10_000))
+  timed("a million marks at once", () => mark_every_byte(1_000_000))
+  timed("ten million marks, one at a time", () => passing_marks(10_000_000))
+  timed("a million readers with a mark each", () => mark_every_reader(1_000_000))
 }

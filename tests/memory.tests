@@ -1,4 +1,5 @@
-// The bookkeeping takes memory for the blocks that are in use, and not for all that ever were.
+// The bookkeeping takes memory for the blocks and marks that are in use, and not for all that ever
+// were.
 
 import scratch { File, FileSystem }
 import tasks
@@ -64,6 +65,24 @@ test "however a file's blocks are freed, their memory is too" (
       }
 
       expect files.blocks_used() == used + if way is :read | :close_slowest { unread } else { 0 }
+    }
+  })
+}
+
+test "released marks give back their memory, even while another is kept" {
+  (readers, is_closed) = (each(1, 1024), each(false, true))
+  tasks.isolated(limits, () => {
+    var files = FileSystem.new(1, 1), buffer = [u8(0); 1]
+    query = files.start_query()
+    for _ in 0..32 {
+      file = files.create(query, readers + 1)
+      kept = files.set_mark(file.reader(if is_closed { readers } else { 0 }))
+      for mark in List.filled_by(4096, n => files.set_mark(file.reader(n % readers))) {
+        if is_closed { files.close(mark.reader) } else { files.release(mark) }
+      }
+
+      files.return_to(kept)
+      expect files.read(kept.reader, edit buffer) == :not_yet
     }
   })
 }
