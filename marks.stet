@@ -17,32 +17,42 @@ pub type MarkId = Size
 
 type Group { cursors: Map<MarkId, Cursor> = Map(), most_cursors: Size = 0 }
 
-pub type Marks {
+type Table {
   groups: Map<Size, Group> = Map(),  // Only the readers that have a mark are here.
   most_groups: Size = 0,
-  pub readonly next_id: MarkId = 0,
+  next_id: MarkId = 0,
 }
+
+// The table comes with the first mark. Stored in every file, it would slow small ones by a sixth.
+pub type Marks { boxed: Box<Table>? = none }
 
 pub fn Marks.new() -> Marks { Marks {} }
 
+// Whether a mark has ever been set.
+pub fn Marks.is_used(self) -> Bool { @boxed is not none }
+
 pub fn Marks.get(self, reader: Size, id: MarkId) -> Cursor? {
-  group = try @groups.get(reader)
+  table = try @boxed
+  group = try table.groups.get(reader)
   try group.cursors.get(id)
 }
 
 pub fn Marks.add(edit self, reader: Size, cursor: Cursor) -> MarkId {
-  id = @next_id
-  @next_id = counter.next(id)
-  @groups.get_or_insert(reader, Group {}).cursors[id] = cursor
+  if @boxed is none { @boxed = Box.of(Table {}) }
+  edit table = @boxed else never
+  id = table.next_id
+  table.next_id = counter.next(id)
+  table.groups.get_or_insert(reader, Group {}).cursors[id] = cursor
   id
 }
 
 // Returns where the mark was, or none if it had already gone.
 pub fn Marks.remove(edit self, reader: Size, id: MarkId) -> Cursor? {
-  edit group = try @groups.get(reader)
+  edit table = try @boxed
+  edit group = try table.groups.get(reader)
   cursor = try remove_and_shrink(edit group.cursors, edit group.most_cursors, id)
   if group.cursors.is_empty() {
-    _ = remove_and_shrink(edit @groups, edit @most_groups, reader)
+    _ = remove_and_shrink(edit table.groups, edit table.most_groups, reader)
   }
 
   cursor
@@ -50,15 +60,17 @@ pub fn Marks.remove(edit self, reader: Size, id: MarkId) -> Cursor? {
 
 // Removes all of a reader's marks, and returns where they were.
 pub fn Marks.remove_all(edit self, reader: Size) -> List<Cursor> {
-  group = remove_and_shrink(edit @groups, edit @most_groups, reader) else return []
+  edit table = @boxed else return []
+  group = remove_and_shrink(edit table.groups, edit table.most_groups, reader) else return []
   group.cursors.values()
 }
 
 // Moves every mark at one place to another, and returns how many that was. It looks at them all.
 pub fn Marks.move_all(edit self, from: Cursor, to: Cursor) -> Size {
+  edit table = @boxed else return 0
   var moved: Size = 0
-  for at in 0..@groups.size {
-    edit cursors = @groups.value_at(at).cursors
+  for at in 0..table.groups.size {
+    edit cursors = table.groups.value_at(at).cursors
     for i in 0..cursors.size {
       if cursors.value_at(i) == from {
         cursors.value_at(i) = to

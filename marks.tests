@@ -5,7 +5,7 @@ test "two marks at one place are separate, and a removed one's id isn't used aga
   first = marks.add(0, in_block(3))
   second = marks.add(0, in_block(3))
   expect marks.remove(0, first) == in_block(3) and marks.remove(0, first) is none
-  expect marks.remove(0, second) == in_block(3) and marks.groups.is_empty()
+  expect marks.remove(0, second) == in_block(3) and marks.boxed?.groups.size == 0
 
   third = marks.add(0, in_block(4))
   expect marks.get(0, first) is none and marks.get(0, second) is none
@@ -35,5 +35,5 @@ test "the marks that are left are still found after the maps shrink" {
   readers = each(1, 200)
   ids = List.filled_by(200, n => marks.add(n % readers, in_block(n)))
   for n, id in ids { expect marks.remove(n % readers, id) == in_block(n) }
-  expect marks.groups.is_empty() and marks.most_groups <= few_entries
+  expect marks.boxed is some(table) and table.groups.is_empty() and table.most_groups <= few_entries
 }

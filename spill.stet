@@ -259,7 +259,7 @@ pub fn Spill.finish(edit self, edit device: Device) {
 
   @is_finished = true
   @stream = proof_only(@stream.finished())
-  @pass_marks_at_end(edit device)
+  if @marks.is_used() { @pass_marks_at_end(edit device) }
   for reader in 0..@cursors.size {
     invariant @is_laid_out(device.block_size) and @is_trimmed()
     invariant every done in 0..reader { not @is_done_with_block(done, device.block_size) }
@@ -349,7 +349,10 @@ pub fn Spill.close(edit self, edit device: Device, reader: Size) {
   @stream = proof_only(@stream.closed(reader))
   @open_readers -= 1
   @readers_in(cursor.index) -= 1
-  for marked in @marks.remove_all(reader) { @readers_in(marked.index) -= 1 }
+  if @marks.is_used() {
+    for marked in @marks.remove_all(reader) { @readers_in(marked.index) -= 1 }
+  }
+
   @recycle_passed(edit device)
 }
 
