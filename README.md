@@ -36,6 +36,57 @@ fn main() {
 The demo sorts a million numbers on a device that's barely larger than they are, and then lets a
 runaway join fill it. Build and run it with `stet build demo/main.stet -o tmp/demo && tmp/demo`.
 
+## Marks
+
+A reader can mark its place, and return there as often as it likes. Until it's released, a mark keeps
+the blocks that a reader standing there would, and they count as its query's. This merge join reads
+the right side's equal keys again for each matching row on the left.
+
+```stet
+import local/scratch { FileSystem, Query, Reader }
+
+data Row { key: Char, value: Char }
+
+fn spill(edit files: FileSystem, query: Query, rows: Str) -> Reader {
+  file = files.create(query)
+  files.write(file, rows)
+  files.finish(file)
+  file.reader()
+}
+
+fn next_row(edit files: FileSystem, reader: Reader) -> Row? {
+  var buffer = [u8(0); 2]
+  if files.read(reader, edit buffer) == :end { return none }
+  Row { key: Char(buffer[0]), value: Char(buffer[1]) }
+}
+
+fn main() {
+  var files = FileSystem.new(block_size: 4, block_count: 8)
+  query = files.start_query()
+  left = spill(edit files, query, "1a2b2c4d")
+  right = spill(edit files, query, "2w2x3y4z")
+
+  var group = files.set_mark(right)
+  while next_row(edit files, left) is some(row) {
+    files.return_to(group)
+    while next_row(edit files, right) is some(other) and other.key <= row.key {
+      if other.key == row.key {
+        Console.print("{row.key}{row.value}{other.value}")  // 2bw, 2bx, 2cw, 2cx and 4dz
+      } else {
+        // No later row can match this one, so its space can go.
+        files.release(group)
+        group = files.set_mark(right)
+      }
+    }
+  }
+
+  Console.print("{files.blocks_used()} in use")  // 1, for the last group.
+  files.release(group)
+  Console.print("{files.blocks_used()} in use")  // 0
+  files.end_query(query)
+}
+```
+
 ## Calls
 
 | Call | What it does |
@@ -46,16 +97,20 @@ runaway join fill it. Build and run it with `stet build demo/main.stet -o tmp/de
 | `write(file, bytes)` | Appends all the bytes. If no block is free, it cancels the query holding the most, which may be its own. |
 | `finish(file)` | Ends the file. |
 | `read(reader, edit buffer)` | Returns `:bytes(count)`, `:end`, or `:not_yet` if the reader has caught up with an unfinished file. It never waits. |
-| `close(reader)` | Gives up the rest of the file, so that no block is kept for this reader. |
-| `cancel(query)` | Drops the query's files. |
+| `set_mark(reader)` | Returns a new `Mark` for the byte where the reader stands, which may be the file's end. |
+| `return_to(mark)` | Moves `mark.reader` back or forward to that byte. The mark can be used again. |
+| `release(mark)` | Gives up the mark, and leaves its reader where it is. It never fails, and does nothing if the mark has gone. |
+| `close(reader)` | Gives up the reader's marks and the rest of the file, so that no block is kept for this reader. |
+| `cancel(query)` | Drops the query's files, with their marks. |
 | `end_query(query)` | Drops the query's files and forgets it. Call it for every query, even a canceled one. |
 | `status(query)`, `blocks_held(query)` | Say whether a query is running or why it isn't, and how much it holds. |
-| `owns(query)` | Says whether this file system started the query. For the other handles, pass `file.query` or `reader.file.query`. |
+| `owns(query)` | Says whether this file system started the query. For the other handles, pass `file.query`, `reader.file.query` or `mark.reader.file.query`. |
 | `blocks_used()`, `peak_blocks_used()`, `block_size()`, `block_count()` | Describe the device. |
 
-`create`, `write`, `finish` and `read` fail with `:canceled`, `:out_of_space` or `:query_ended` once
-their query has stopped. Otherwise `write` can fail with `:file_finished`, and `read` with
-`:reader_closed`. Passing a handle to a file system that didn't make it is a panic, before anything
+`create`, `write`, `finish`, `read`, `set_mark` and `return_to` fail with `:canceled`, `:out_of_space`
+or `:query_ended` once their query has stopped. Otherwise `write` can fail with `:file_finished`, and
+the last three with `:reader_closed`. If its reader is open, returning to a released mark fails with
+`:mark_released`. Passing a handle to a file system that didn't make it is a panic, before anything
 is read or changed.
 
 A `FileSystem` has one owner. To share it between cores, make a `locked port` from it, as

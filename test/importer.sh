@@ -1,6 +1,6 @@
 #!/bin/sh
 # Adds the package to a new program as README.md says to, and releases it. The program runs the
-# README's example, and makes every call, with claims of its own that rely on the package's.
+# README's examples, and makes every call, with claims of its own that rely on the package's.
 #
 # A release proves the package's claims again, without proofs/. A proof that only just passes here
 # can fail there, even though `stet prove deps` passes, and then no user can ship.
@@ -15,11 +15,18 @@ cd "$work/app"
 stet add "$package" local/scratch
 echo '  may use Random' >> package.stet
 
-sed -n '/^```stet$/,/^```$/{/^```/!p;}' "$package/README.md" |
-  sed 's/^fn main/pub fn run/' > src/example.stet
+# Prints the README's example with this number, as a module.
+example() {
+  awk -v wanted="$1" '/^```/ { inside = /stet/ && ++seen == wanted; next } inside' \
+    "$package/README.md" | sed 's/^fn main/pub fn run/'
+}
+
+example 1 > src/example.stet
+example 2 > src/join.stet
 cat > src/main.stet <<'END'
 import local/scratch { FileSystem, Query }
 import ./example
+import ./join
 
 fn spill(edit files: FileSystem, query: Query) -> Bool {
   require files.owns(query)
@@ -45,6 +52,7 @@ fn give_up(edit files: FileSystem, query: Query) {
 
 fn main() {
   example.run()
+  join.run()
 
   var files = FileSystem.new(2, 4)
   query = files.start_query()
@@ -56,6 +64,13 @@ END
 
 stet release
 test "$(out/main)" = "rows that didn't fit in memory
+1 in use
+0 in use
+2bw
+2bx
+2cw
+2cx
+4dz
 1 in use
 0 in use
 true
