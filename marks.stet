@@ -22,6 +22,9 @@ type Table {
   most_groups: Size = 0,
   next_id: MarkId = 0,
 }
+  claim every _, group in @groups {
+    every id, _ in group.cursors { id < @next_id }
+  }
 
 // The table comes with the first mark. Stored in every file, it would slow small ones by a sixth.
 pub type Marks { boxed: Box<Table>? = none }
@@ -61,20 +64,22 @@ pub spec fn Marks.changed_only(self, reader: Size, id: MarkId, before: Marks) ->
 }
 
 pub proof fn Marks.counts(self, reader: Size, id: MarkId) {
+  about @place(reader, id)
+
   claim if @place(reader, id) is some(cursor) { @count_in(cursor.index) > 0 }
 }
 
-pub proof fn Marks.has_one_in(self, index: Int) {
-  require @count_in(index) > 0
-  claim any reader: Size {
-    any id: MarkId { @place(reader, id)?.index == index }
-  }
+// The reader and the id of some mark in the block with this index, if it has any.
+pub spec fn Marks.one_in(self, index: Int) -> (Size, MarkId) {
+  opaque
 
-  table = @boxed else never
-  at = table.groups.values().find_where(group => group.count_in(index) > 0) else never
+  claim if @count_in(index) > 0 { @place(result.0, result.1)?.index == index }
+
+  table = @boxed else return (0, 0)
+  at = table.groups.values().find_where(group => group.count_in(index) > 0) else return (0, 0)
   cursors = table.groups.value_at(at).cursors
-  i = cursors.values().find_where(cursor => cursor.index == index) else never
-  prove @place(table.groups.key_at(at), cursors.key_at(i))?.index == index
+  i = cursors.values().find_where(cursor => cursor.index == index) else return (0, 0)
+  (table.groups.key_at(at), cursors.key_at(i))
 }
 
 pub fn Marks.new() -> Marks { Marks {} }
@@ -91,7 +96,6 @@ pub fn Marks.get(self, reader: Size, id: MarkId) -> Cursor? {
 }
 
 pub fn Marks.add(edit self, reader: Size, cursor: Cursor) -> MarkId {
-  proved require @place(reader, @next_id()) is none
   claim result == (old self).next_id() and @next_id() == result + 1
   claim @place(reader, result) == cursor and @changed_only(reader, result, old self)
   claim every index: Int {

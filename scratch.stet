@@ -324,15 +324,50 @@ pub fn FileSystem.read(edit self, reader: Reader, edit buffer: [u8]) -> Read fai
 // reader standing there would.
 pub fn FileSystem.set_mark(edit self, reader: Reader) -> Mark fails Error {
   require @owns(reader.file.query)
+  claim never panics except [counter.next]
+  claim if fails error {
+    error == (refusal(@status(reader.file.query)) else :reader_closed)
+  }
+
+  // An open reader gets a mark whose id the file has never given out, and nothing else changes.
+  claim if (old self).stream(reader.file) is some(was) and was.position(reader.number) is not none {
+    succeeds
+      and result.reader == reader
+      and result.id == was.marks.size
+      and @stream(reader.file) == was.marked(reader.number)
+  } else {
+    fails and @stream(reader.file) == (old self).stream(reader.file)
+  }
+
+  claim @changed_only_file(reader.file, old self) and @blocks_used() == (old self).blocks_used()
 
   edit workspace = workspace_of(edit @queries, reader.file.query)
-  id = workspace.set_mark(reader.file.id, reader.number) else fail Error.reader_closed
+  id = workspace.set_mark(proof_only(@device), reader.file.id, reader.number)
+    else fail Error.reader_closed
   Mark { reader, id }
 }
 
 // Moves the mark's reader to the marked byte, whether that's back or forward. The mark stays.
 pub fn FileSystem.return_to(edit self, mark: Mark) fails Error {
   require @owns(mark.reader.file.query)
+  claim never panics except [counter.next]
+
+  // It succeeds if the mark is still there, and nothing changes but its reader's position.
+  spec reader = mark.reader
+  claim if (old self).stream(reader.file) is some(was) and was.position(reader.number) is not none {
+    @stream(reader.file) == was.returned(reader.number, mark.id)
+      and if was.mark_position(reader.number, mark.id) is none {
+        fails :mark_released
+      } else {
+        succeeds
+      }
+  } else {
+    fails error
+      and error == (refusal(@status(reader.file.query)) else :reader_closed)
+      and @stream(reader.file) == (old self).stream(reader.file)
+  }
+
+  claim @changed_only_file(reader.file, old self) and @blocks_used() <= (old self).blocks_used()
 
   Reader { file, number } = mark.reader
   edit workspace = workspace_of(edit @queries, file.query)
@@ -345,6 +380,17 @@ pub fn FileSystem.return_to(edit self, mark: Mark) fails Error {
 // once.
 pub fn FileSystem.release(edit self, mark: Mark) {
   require @owns(mark.reader.file.query)
+  claim never panics except [counter.next]
+
+  spec reader = mark.reader
+  claim @stream(reader.file)
+    == if (old self).stream(reader.file) is some(was) {
+      was.released(reader.number, mark.id)
+    } else {
+      none
+    }
+
+  claim @changed_only_file(reader.file, old self) and @blocks_used() <= (old self).blocks_used()
 
   Reader { file, number } = mark.reader
   edit entry = @queries.get(file.query.id) else return
@@ -369,7 +415,8 @@ pub fn FileSystem.close(edit self, reader: Reader) {
   entry.workspace.close(edit @device, reader.file.id, reader.number)
 }
 
-// Between any two calls, a file holds a block exactly if an open reader has yet to pass it.
+// Between any two calls, a file holds a block exactly if an open reader or an unreleased mark has
+// yet to pass it.
 pub proof fn FileSystem.holds_just_what_it_needs(self, file: File, index: Int) {
   claim @holds_block(file, index)
     == (@stream(file) is some(stream) and stream.needs_block(index, @block_size()))

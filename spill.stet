@@ -31,18 +31,27 @@ pub type Spill {
   claim every place in @cursors {
     if place is some(cursor) { @recycled <= cursor.index <= @recycled + @held.size }
   }
-  // The counts agree with the cursors.
-  claim every i in 0..@held.size { @held[i].readers == cursors_at(@cursors, @recycled + i) }
-  claim @caught_up == cursors_at(@cursors, @recycled + @held.size)
+  // Nor is any mark.
+  claim every index: Int {
+    @recycled <= index <= @recycled + @held.size or @marks.count_in(index) == 0
+  }
+  // The counts agree with the cursors and the marks.
+  claim every i in 0..@held.size {
+    @held[i].readers == cursors_at(@cursors, @marks, @recycled + i)
+  }
+  claim @caught_up == cursors_at(@cursors, @marks, @recycled + @held.size)
   claim @open_readers == @cursors.count(place => place is not none)
+  claim @marks.next_id() == @stream.marks.size
   claim every method except [readers_in] { @owner == old @owner }
 
-spec fn cursors_at(cursors: [Cursor?], index: Int) -> Int {
-  cursors.count(place => place is some(cursor) and cursor.index == index)
+spec fn cursors_at(cursors: [Cursor?], marks: Marks, index: Int) -> Int {
+  cursors.count(place => place is some(cursor) and cursor.index == index) + marks.count_in(index)
 }
 
-// Whether the oldest block that's held, if any, has an open reader in it.
-spec fn Spill.is_trimmed(self) -> Bool { @held.size == 0 or cursors_at(@cursors, @recycled) > 0 }
+// Whether the oldest block that's held, if any, has an open reader or a mark in it.
+spec fn Spill.is_trimmed(self) -> Bool {
+  @held.size == 0 or cursors_at(@cursors, @marks, @recycled) > 0
+}
 
 // Whether the file is stored on this device, and keeps no block that it could have given back.
 pub spec fn Spill.is_on(self, device: Device) -> Bool {
@@ -55,6 +64,35 @@ spec fn Spill.is_settled(self, block_size: Int) -> Bool {
   @is_laid_out(block_size)
     and @is_trimmed()
     and every reader in 0..@cursors.size { not @is_done_with_block(reader, block_size) }
+    and has_marks_of(@marks, @stream, block_size)
+}
+
+// Whether the marks are those of the stream, cut into blocks of this size.
+spec fn has_marks_of(marks: Marks, stream: Stream, block_size: Int) -> Bool {
+  opaque
+
+  every reader: Size {
+    every mark: MarkId {
+      if marks.place(reader, mark) is some(cursor) {
+        stream.mark_position(reader, mark) is some(position)
+          and stands_at(cursor, position, stream, block_size)
+      } else {
+        stream.mark_position(reader, mark) is none
+      }
+    }
+  }
+}
+
+// Whether a cursor is at this position, and in the first block that it hasn't passed.
+spec fn stands_at(cursor: Cursor, position: Int, stream: Stream, block_size: Int) -> Bool {
+  start = cursor.index * block_size
+  if stream.is_finished and position == stream.bytes.size {
+    cursor.offset == 0 and position <= start
+  } else {
+    cursor.offset < block_size
+      and position == start + cursor.offset
+      and position <= stream.bytes.size
+  }
 }
 
 // Whether each block that the file holds is allocated, to this file, for that very place in it, and
@@ -153,6 +191,20 @@ pub proof fn Spill.agrees_with_stream(self, device: Device) {
   claim if @is_spent() { @blocks_held() == 0 }
   claim @is_finished == @stream.is_finished and @is_spent() == (@stream.unless_spent() is none)
   claim every reader: Size { @is_open(reader) == (@stream.position(reader) is not none) }
+
+  if @open_readers == 0 { @has_no_blocks_without_readers(device) }
+}
+
+// A mark can't keep a block once every reader has closed, since its own reader is open.
+proof fn Spill.has_no_blocks_without_readers(self, device: Device) {
+  require @is_on(device) and @open_readers == 0
+  claim @held.size == 0
+
+  if @marks.count_in(@recycled) > 0 {
+    (reader, mark) = @marks.one_in(@recycled)
+    prove @stream.mark_position(reader, mark) is not none
+    prove @is_open(reader) and @open_readers > 0
+  }
 }
 
 // Whether the file still holds the block with this index, counting from its start.
@@ -163,6 +215,21 @@ pub spec fn Spill.holds_block(self, index: Int) -> Bool {
 pub proof fn Spill.holds_just_what_it_needs(self, index: Int, device: Device) {
   require @is_on(device)
   claim @holds_block(index) == @stream.needs_block(index, device.block_size)
+
+  if @holds_block(index) and @marks.count_in(@recycled) > 0 {
+    (reader, mark) = @marks.one_in(@recycled)
+    prove 0 < @held[0].size and 0 < @held[index - @recycled].size
+    prove @recycled * device.block_size <= index * device.block_size < @stream.bytes.size
+    prove @stream.has_yet_to_pass(
+      @stream.mark_position(reader, mark),
+      (index + 1) * device.block_size,
+    )
+  }
+}
+
+proof fn marks_survive_append(marks: Marks, stream: Stream, block_size: Int, bytes: [u8]) {
+  require has_marks_of(marks, stream, block_size) and not stream.is_finished
+  claim has_marks_of(marks, stream.appended(bytes), block_size)
 }
 
 // A change to one file's blocks leaves every other file stored as it was.
@@ -202,6 +269,8 @@ pub fn Spill.append(edit self, edit device: Device, bytes: [u8]) -> Size {
 
   // Nobody is left to read them, so they needn't be stored.
   if @open_readers == 0 {
+    proof marks_survive_append(@marks, @stream, device.block_size, bytes)
+    proof @has_no_blocks_without_readers(device)
     @stream = proof_only(@stream.appended(bytes))
     return bytes.size
   }
@@ -237,6 +306,7 @@ pub fn Spill.append(edit self, edit device: Device, bytes: [u8]) -> Size {
     count: Positive = min(device.block_size - last.size, bytes.size - done)
     device.write(last.block, last.size, bytes[done..done + count])
     last.size += count
+    proof marks_survive_append(@marks, @stream, block_size, bytes[done..done + count])
     @stream = proof_only(@stream.appended(bytes[done..done + count]))
     done += count
     prove @is_stored(@held[@held.size - 1], @recycled + @held.size - 1, device)
@@ -311,8 +381,16 @@ pub fn Spill.read(edit self, edit device: Device, reader: Size, edit buffer: [u8
 // Marks the place where a reader stands.
 pub fn Spill.set_mark(edit self, reader: Size) -> MarkId {
   require @is_open(reader)
+  proved require @stream.position(reader) is not none
+  claim every device: Device {
+    if (old self).is_on(device) { @is_on(device) }
+  }
+
+  claim @blocks_held() == (old self).blocks_held()
+  claim @stream == (old @stream).marked(reader) and result == old @stream.marks.size
 
   cursor = @cursors[reader] else never
+  @stream = proof_only(@stream.marked(reader))
   @readers_in(cursor.index) = counter.next(@readers_in(cursor.index))
   @marks.add(reader, cursor)
 }
@@ -320,8 +398,16 @@ pub fn Spill.set_mark(edit self, reader: Size) -> MarkId {
 // Moves a reader to one of its marks. It returns false if the mark has been released.
 pub fn Spill.return_to(edit self, edit device: Device, reader: Size, mark: MarkId) -> Bool {
   require @is_open(reader)
+  proved require @is_on(device)
+  claim @is_on(device) and device.changed_only(@owner, old device)
+  claim @blocks_held() <= (old self).blocks_held()
+  claim device.used - @blocks_held() == old device.used - (old self).blocks_held()
+  claim result == ((old @stream).mark_position(reader, mark) is not none)
+  claim @stream == (old @stream).returned(reader, mark)
 
   to = @marks.get(reader, mark) else return false
+  proof @marks.counts(reader, mark)
+  @stream = proof_only(@stream.returned(reader, mark))
   from = @cursors[reader] else never
   @cursors[reader] = to
   @readers_in(from.index) -= 1
@@ -332,7 +418,14 @@ pub fn Spill.return_to(edit self, edit device: Device, reader: Size, mark: MarkI
 
 // Releases a mark, so that no block waits for it. It does nothing if the mark has gone.
 pub fn Spill.release(edit self, edit device: Device, reader: Size, mark: MarkId) {
+  proved require @is_on(device)
+  claim @is_on(device) and device.changed_only(@owner, old device)
+  claim @blocks_held() <= (old self).blocks_held()
+  claim device.used - @blocks_held() == old device.used - (old self).blocks_held()
+  claim @stream == (old @stream).released(reader, mark)
+
   cursor = @marks.remove(reader, mark) else return
+  @stream = proof_only(@stream.released(reader, mark))
   @readers_in(cursor.index) -= 1
   @recycle_passed(edit device)
 }
@@ -350,7 +443,24 @@ pub fn Spill.close(edit self, edit device: Device, reader: Size) {
   @open_readers -= 1
   @readers_in(cursor.index) -= 1
   if @marks.is_used() {
-    for marked in @marks.remove_all(reader) { @readers_in(marked.index) -= 1 }
+    released = @marks.remove_all(reader)
+    for at, marked in released {
+      invariant @held.size == old @held.size
+      invariant every i in 0..@held.size {
+        @held[i].block == (old @held)[i].block
+          and @held[i].size == (old @held)[i].size
+          and @held[i].readers
+            == cursors_at(@cursors, @marks, @recycled + i)
+              + released[at..].count(left => left.index == @recycled + i)
+      }
+
+      invariant @caught_up
+        == cursors_at(@cursors, @marks, @recycled + @held.size)
+          + released[at..].count(left => left.index == @recycled + @held.size)
+
+      prove (old @marks).count_in(marked.index) > @marks.count_in(marked.index)
+      @readers_in(marked.index) -= 1
+    }
   }
 
   @recycle_passed(edit device)
@@ -393,12 +503,19 @@ fn Spill.pass_block(edit self, edit device: Device, reader: Size) {
 
 // Moves the marks at the end of a file that has just been finished out of its last block.
 fn Spill.pass_marks_at_end(edit self, edit device: Device) {
+  proved require @has_blocks_on(device) and @is_laid_out(device.block_size) and @is_finished
+  proved require has_marks_of(@marks, Stream { ..@stream, is_finished: false }, device.block_size)
+  claim @has_blocks_on(device) and device.changed_only(@owner, old device)
+  claim @is_laid_out(device.block_size) and @is_trimmed() and @held.size <= old @held.size
+  claim device.used - @blocks_held() == old device.used - (old self).blocks_held()
+  claim has_marks_of(@marks, @stream, device.block_size)
+
   last = @held.last() else return
-  index = @recycled + @held.size - 1
+  index = counter.next(@recycled, @held.size - 1)
   end = Cursor { index, offset: last.size }
   moved = @marks.move_all(end, Cursor { index: counter.next(index), offset: 0 })
   @readers_in(index) -= moved
-  @caught_up += moved
+  @caught_up = counter.next(@caught_up, moved)
   @recycle_passed(edit device)
 }
 

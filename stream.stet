@@ -3,14 +3,22 @@
 
 import ./device { Positive }
 
+pub spec data Bookmark { reader: Int, position: Int }
+
 pub spec data Stream {
-  bytes: List<u8>,        // All that has been written.
-  positions: List<Int?>,  // How many bytes each reader has had, or none once it has closed.
+  bytes: List<u8>,         // All that has been written.
+  positions: List<Int?>,   // How many bytes are behind each reader, or none once it has closed.
+  marks: List<Bookmark?>,  // Each mark that has been set, in order, or none once it's released.
   is_finished: Bool,
 }
 
 pub spec fn Stream.empty(readers: Size) -> Stream {
-  Stream { bytes: [], positions: range_list(0, readers).map(_ => some(0)), is_finished: false }
+  Stream {
+    bytes: [],
+    positions: range_list(0, readers).map(_ => some(0)),
+    marks: [],
+    is_finished: false,
+  }
 }
 
 pub spec fn Stream.position(self, reader: Int) -> Int? {
@@ -33,7 +41,28 @@ pub spec fn Stream.closed(self, reader: Int) -> Stream {
   Stream { ..self, positions: @positions.with_item_at(reader, none) }
 }
 
-// The bytes that have been written and that the reader hasn't had.
+// Where one of a reader's marks is, unless it has been released or the reader has closed.
+pub spec fn Stream.mark_position(self, reader: Int, mark: Int) -> Int? {
+  if @position(reader) is none or not 0 <= mark < @marks.size { return none }
+  if @marks[mark] is some(found) and found.reader == reader { found.position } else { none }
+}
+
+pub spec fn Stream.marked(self, reader: Int) -> Stream {
+  position = @position(reader) else return self
+  Stream { ..self, marks: @marks + [some(Bookmark { reader, position })] }
+}
+
+pub spec fn Stream.returned(self, reader: Int, mark: Int) -> Stream {
+  position = @mark_position(reader, mark) else return self
+  Stream { ..self, positions: @positions.with_item_at(reader, some(position)) }
+}
+
+pub spec fn Stream.released(self, reader: Int, mark: Int) -> Stream {
+  if @mark_position(reader, mark) is none { return self }
+  Stream { ..self, marks: @marks.with_item_at(mark, none) }
+}
+
+// The bytes that have been written and are ahead of the reader.
 pub spec fn Stream.unread(self, reader: Int) -> [u8] {
   if @position(reader) is some(at) and 0 <= at <= @bytes.size { @bytes[at..] } else { [] }
 }
@@ -43,14 +72,23 @@ pub spec fn Stream.unless_spent(self) -> Stream? {
   if @is_finished and every position in @positions { position is none } { none } else { self }
 }
 
-// Whether the block with this index has been written to, and an open reader has yet to pass it. A
-// reader passes a block at its last byte, or at the last byte of a finished file.
+// Whether the block with this index has been written to, and an open reader or an unreleased mark
+// has yet to pass it.
 pub spec fn Stream.needs_block(self, index: Int, block_size: Int) -> Bool {
-  0 <= index * block_size < @bytes.size and any reader in 0..@positions.size {
-    @positions[reader] is some(position)
-      and position < (index + 1) * block_size
-      and not (@is_finished and position == @bytes.size)
+  end = (index + 1) * block_size
+  has_reader = any reader in 0..@positions.size { @has_yet_to_pass(@positions[reader], end) }
+  has_mark = any reader: Size {
+    any mark: Size { @has_yet_to_pass(@mark_position(reader, mark), end) }
   }
+
+  0 <= index * block_size < @bytes.size and (has_reader or has_mark)
+}
+
+// A block is passed at its end, or at the end of a finished file.
+pub spec fn Stream.has_yet_to_pass(self, place: Int?, block_end: Int) -> Bool {
+  place is some(position)
+    and position < block_end
+    and not (@is_finished and position == @bytes.size)
 }
 
 // How many more blocks it takes to append this many bytes.

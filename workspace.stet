@@ -146,7 +146,20 @@ pub fn Workspace.read(
 }
 
 // Returns none if the reader is closed.
-pub fn Workspace.set_mark(edit self, id: FileId, reader: Size) -> MarkId? {
+pub fn Workspace.set_mark(
+  edit self,
+  device: ProofOnly<Device>,
+  id: FileId,
+  reader: Size,
+) -> MarkId? {
+  proved require @is_on(device)
+  claim @is_on(device) and @changed_only(id, old self)
+  claim if (old self).stream(id) is some(was) and was.position(reader) is not none {
+    result is some(mark) and mark == was.marks.size and @stream(id) == was.marked(reader)
+  } else {
+    result is none and @stream(id) == (old self).stream(id)
+  }
+
   edit file = try @files.get(id)
   if not file.is_open(reader) { return none }
 
@@ -161,6 +174,18 @@ pub fn Workspace.return_to(
   reader: Size,
   mark: MarkId,
 ) -> Bool? {
+  proved require @is_on(device)
+  claim @is_on(device) and spared_others(@query, device, old device) and @changed_only(id, old self)
+  claim if (old self).stream(id) is some(was) and was.position(reader) is not none {
+    result == (was.mark_position(reader, mark) is not none)
+      and @stream(id) == was.returned(reader, mark)
+  } else {
+    result is none and @stream(id) == (old self).stream(id)
+  }
+
+  claim @blocks_held <= old @blocks_held
+  claim device.used - @blocks_held == old device.used - old @blocks_held
+
   edit file = try @files.get(id)
   if not file.is_open(reader) { return none }
 
@@ -171,6 +196,13 @@ pub fn Workspace.return_to(
 }
 
 pub fn Workspace.release(edit self, edit device: Device, id: FileId, reader: Size, mark: MarkId) {
+  proved require @is_on(device)
+  claim @is_on(device) and spared_others(@query, device, old device) and @changed_only(id, old self)
+  claim @stream(id)
+    == if (old self).stream(id) is some(was) { was.released(reader, mark) } else { none }
+  claim @blocks_held <= old @blocks_held
+  claim device.used - @blocks_held == old device.used - old @blocks_held
+
   edit file = @files.get(id) else return
   before = file.blocks_held()
   file.release(edit device, reader, mark)
