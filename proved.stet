@@ -3,7 +3,8 @@
 // The claims on each call are written with a proof-only stream. This one keeps its own record of
 // what went in and what came out, so it doesn't depend on that stream meaning what it should.
 
-import ./scratch { File, FileSystem, Query, Reader }
+import ./marks { MarkId }
+import ./scratch { File, FileSystem, Mark, Query, Reader }
 
 pub type Call =
   | start_query
@@ -14,10 +15,16 @@ pub type Call =
   | finish(File)
   | read(Reader, Size)
   | close(Reader)
+  | set_mark(Reader)
+  | return_to(Mark)
+  | release(Mark)
 
 // Creates a file, makes any calls on it and on other files and queries, and follows one of its
 // readers until that's closed or its query stops. The reader's reads never fail. They give the
 // bytes that were written, in order, and give all of them before they say :not_yet or :end.
+//
+// Only its own reads and returns move it. A return succeeds just if the mark hasn't been released,
+// and puts it where it stood when that was set. No two of its marks ever have the same handle.
 pub fn reader_gets_what_was_written(
   edit files: FileSystem,
   query: Query,
@@ -30,12 +37,16 @@ pub fn reader_gets_what_was_written(
 
   file = files.create(query, readers)
   var written = List<u8>(), received = List<u8>(), is_finished = false
+  var marked = Map<MarkId, Size>(), ever_marked = Set<MarkId>()
   for call in calls {
     invariant files.owns(query) and received.is_prefix_of(written)
     invariant files.stream(file) is some(stream)
       and stream.bytes == written
       and stream.is_finished == is_finished
       and stream.position(number) == received.size
+      and (every id: MarkId { stream.mark_position(number, id) == marked.get(id) })
+      and every id in ever_marked { id < stream.marks.size }
+    invariant every _, position in marked { position <= written.size }
 
     match call {
       :start_query => _ = files.start_query()
@@ -51,7 +62,7 @@ pub fn reader_gets_what_was_written(
         if target.is_same(file) { is_finished = true }
       }
       :read(reader, size) => {
-        is_followed = reader.file.is_same(file) and reader.number == number
+        is_followed = is_reader_of(reader, file, number)
         var buffer = List.filled(size, u8(0))
         found = files.read(reader, edit buffer) catch _ {
           if is_followed { return false }
@@ -69,8 +80,35 @@ pub fn reader_gets_what_was_written(
         }
       }
       :close(reader) => {
-        if reader.file.is_same(file) and reader.number == number { break }
+        if is_reader_of(reader, file, number) { break }
         files.close(reader)
+      }
+      :set_mark(reader) => {
+        is_followed = is_reader_of(reader, file, number)
+        mark = files.set_mark(reader) catch _ {
+          if is_followed { return false }
+          continue
+        }
+
+        if not is_followed { continue }
+        if mark.reader != reader or ever_marked.has(mark.id) { return false }
+        ever_marked.add(mark.id)
+        marked[mark.id] = received.size
+      }
+      :return_to(mark) => {
+        is_followed = is_reader_of(mark.reader, file, number)
+        files.return_to(mark) catch error {
+          if is_followed and (marked.has(mark.id) or error != :mark_released) { return false }
+          continue
+        }
+
+        if not is_followed { continue }
+        position = marked.get(mark.id) else return false
+        received = copy written[..position]
+      }
+      :release(mark) => {
+        files.release(mark)
+        if is_reader_of(mark.reader, file, number) { marked.swap_remove(mark.id) }
       }
     }
 
@@ -78,4 +116,8 @@ pub fn reader_gets_what_was_written(
   }
 
   true
+}
+
+fn is_reader_of(reader: Reader, file: File, number: Size) -> Bool {
+  reader.file.is_same(file) and reader.number == number
 }

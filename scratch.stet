@@ -25,7 +25,7 @@ pub type Read = spill.Read
 pub type Query { system: Int, id: Id<Entry> }
 pub type File { pub readonly query: Query, pub readonly readers: Size, id: FileId }
 pub type Reader { pub readonly file: File, pub readonly number: Size }
-pub type Mark { pub readonly reader: Reader, id: MarkId }
+pub type Mark { pub readonly reader: Reader, internal readonly id: MarkId }
 
 Query is Equal
 File is Equal

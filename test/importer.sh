@@ -36,6 +36,11 @@ fn spill(edit files: FileSystem, query: Query) -> Bool {
   file = files.create(query)
   files.write(file, "row")
   files.finish(file)
+  mark = files.set_mark(file.reader())
+  _ = files.read(file.reader(), edit buffer)
+  files.return_to(mark)
+  files.release(mark)
+  buffer = [u8(0); 3]
   found = files.read(file.reader(), edit buffer)
   files.close(file.reader())
   found == :bytes(3) and buffer[..] == "row".bytes
