@@ -232,6 +232,17 @@ proof fn marks_survive_append(marks: Marks, stream: Stream, block_size: Int, byt
   claim has_marks_of(marks, stream.appended(bytes), block_size)
 }
 
+proof fn marks_survive_read(
+  marks: Marks,
+  stream: Stream,
+  block_size: Int,
+  reader: Int,
+  count: Int,
+) {
+  require has_marks_of(marks, stream, block_size)
+  claim has_marks_of(marks, stream.advanced(reader, count), block_size)
+}
+
 // A change to one file's blocks leaves every other file stored as it was.
 pub proof fn Spill.stays_on(self, owner: Owner, device: Device, before: Device) {
   about @is_on(before), device.changed_only(owner, before)
@@ -366,6 +377,9 @@ pub fn Spill.read(edit self, edit device: Device, reader: Size, edit buffer: [u8
     count = min(size - cursor.offset, buffer.size - done)
     device.read(block, cursor.offset, edit buffer[done..done + count])
     cursor.offset += count
+
+    // This step shortens the search, which every importer's release repeats.
+    proof marks_survive_read(@marks, @stream, device.block_size, reader, count)
     @stream = proof_only(@stream.advanced(reader, count))
     done += count
     if cursor.offset == size and (size == device.block_size or @is_finished) {
