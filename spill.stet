@@ -203,7 +203,6 @@ proof fn Spill.has_no_blocks_without_readers(self, device: Device) {
   if @marks.count_in(@recycled) > 0 {
     (reader, mark) = @marks.one_in(@recycled)
     prove @stream.mark_position(reader, mark) is not none
-    prove @is_open(reader) and @open_readers > 0
   }
 }
 
@@ -218,7 +217,6 @@ pub proof fn Spill.holds_just_what_it_needs(self, index: Int, device: Device) {
 
   if @holds_block(index) and @marks.count_in(@recycled) > 0 {
     (reader, mark) = @marks.one_in(@recycled)
-    prove 0 < @held[0].size and 0 < @held[index - @recycled].size
     prove @recycled * device.block_size <= index * device.block_size < @stream.bytes.size
     prove @stream.has_yet_to_pass(
       @stream.mark_position(reader, mark),
