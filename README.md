@@ -7,7 +7,7 @@ the most blocks is canceled. All bookkeeping is in memory, and the device holds 
 
 Add it to a program with `stet add DIR local/scratch`, where DIR is this folder, and put
 `may use Random` below its line in package.stet. Each file system draws one random number, by which it
-knows its own handles. Your release proves the package's claims again, which takes about 30 s the
+knows its own handles. Your release proves the package's claims again, which takes about 50 s the
 first time.
 
 ```stet
@@ -126,7 +126,12 @@ case, and need nearly twice their size.
 test/large.stet times the package. On one core, writing 1 GiB and reading it back took 0.15 s in
 64 KiB pieces (0.3 to 0.9 s if the device's memory was new), and about 2 s in 16-byte pieces, or 15 ns
 a call. Reads and writes don't slow down with more readers or files. `finish` looks at each of the
-file's readers, and running out of space looks at each query that hasn't been ended.
+file's readers and marks, `close` at that reader's marks, and running out of space at each query that
+hasn't been ended.
+
+Apart from the blocks that they free, the calls on marks take constant time on average, as they use
+hash tables that grow and shrink. Setting a million marks, returning to each and releasing them took
+0.3 s. Setting and releasing ten million, one at a time, took 0.4 s and under 16 KiB.
 
 ## What's proved
 
@@ -137,16 +142,22 @@ on the calls in scratch.stet are written in its terms, and proved.stet puts them
   the bytes written, in order, whatever is done to other files and queries. A read gives as many as
   fit, and leaves the rest of the buffer alone. It says `:end` only when a finished file has been
   read in full, and `:not_yet` only when an unfinished one has.
+- **Marks.** While its query runs, returning to an unreleased mark succeeds, and its reader then gets
+  exactly the bytes written from that place, whatever calls came between. No call on a mark moves
+  another reader or mark, or raises the number of blocks in use. One that fails gives the reason
+  above, and leaves every reader and mark where it was. A reader's marks never share a handle, even
+  with one that was released.
 - **Whose blocks.** Every block that a file holds is allocated to that file, so no two files ever
   share one. The number in use is always the total that the files hold.
 - **When a block is free.** Between calls, a running query's file holds a block exactly if an open
-  reader has yet to pass it. A reader passes a block at its last byte, or at the last byte of a
+  reader or an unreleased mark has yet to pass it. A block is passed at its end, or at the end of a
   finished file.
 - **Reuse.** A freed block is reused before the device stores another. So it stores just as many
   blocks as have ever been in use at once, and never more than `block_count`.
 - **Canceling.** `cancel` and `end_query` free all of the query's blocks, and leave every other
   query and its bytes as they were. A canceled query holds nothing, and its `create`, `write`,
-  `finish` and `read` fail with the reason, so a dropped file never seems complete.
+  `finish`, `read`, `set_mark` and `return_to` fail with the reason, so a dropped file never seems
+  complete.
 - **Running out of space.** If the free blocks are enough for a write to a running query's unfinished
   file, it succeeds and cancels nobody. Otherwise it cancels a query only when the rest of the write
   has no free block to go in, and no query holds more, counting the write so far as the writer's. The
@@ -163,15 +174,17 @@ didn't declare. File systems know their handles by a random 63-bit id, so two co
 chance. That each call makes this check is tested, and not proved.
 
 `stet add` reports one call of `panic`, in counter.stet. It's reached if a count passes 2^56: the
-queries started, the blocks that a reader has passed, the blocks that a file has recycled, or the
-readers that are in one block.
+queries started, the blocks that a reader has passed, the blocks that a file has recycled, the marks
+that have been set in a file, or the readers and marks that are in one block.
 
 ## What's only tested
 
 - Who loses a tie, and that `peak_blocks_used` returns the device's peak, against a plain model with
-  generated calls. That model also checks the bytes, the blocks and the cancels again.
+  generated calls. That model also checks the bytes, marks, blocks and cancels again.
 - That the handle of an ended query or a forgotten file never reaches a newer one.
 - A merge's peak space, and the demo's sort.
-- That a file's bookkeeping gives back its memory as its blocks are freed.
+- That a file's bookkeeping gives back its memory as its blocks are freed and its marks released.
+- That the calls on marks stay fast with a million marks or readers, which test/large.stet times.
 - Sharing between cores.
-- That a program which adds the package can be released, by test/importer.sh.
+- That a program which adds the package can be released, and that both examples above run as shown,
+  by test/importer.sh.

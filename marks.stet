@@ -63,6 +63,7 @@ pub spec fn Marks.changed_only(self, reader: Size, id: MarkId, before: Marks) ->
   }
 }
 
+// Every mark is counted in its block.
 pub proof fn Marks.counts(self, reader: Size, id: MarkId) {
   about @place(reader, id)
 
