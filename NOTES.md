@@ -1,7 +1,15 @@
 # Notes
 
 ## Open questions about the spec
-None.
+- **What should `add_reader` do once a file's first bytes have gone?** The ticket starts every added
+  reader at the first byte. But by rule 3 the first block is freed as soon as it's passed, and bytes
+  that are written with no open reader are never stored. Starting anywhere else would break rule 1,
+  so the call fails with `:start_gone`. To keep the choice open, a query can hold a mark at the start,
+  but that keeps the whole file on the device, as a spare reader does.
+- **Should an empty file take a reader even after it's finished and its readers have all closed?**
+  Today that fails with `:start_gone` too. Such a file is forgotten, so nothing says that it was
+  empty. Remembering that would take memory for each empty file until its query stops, even in
+  programs that add no reader.
 
 ## Rules that must always hold
 1. Each reader receives exactly the bytes written, in order, from the start of the file or from the
@@ -22,6 +30,10 @@ None.
 12. A released mark's handle never reaches a newer mark.
 13. Memory doesn't grow with the marks already released. Apart from the blocks that they free, the
     calls on marks don't slow down with more marks, more readers or a longer way to go.
+14. Adding a reader never moves another reader or mark, takes a block or stops a query, even on a full
+    device. If the call fails, it changes nothing.
+15. A closed reader stays closed, and its handle never reaches a reader that's added later.
+16. On average, adding a reader doesn't slow down with more readers or a longer file.
 
 ## Other rules
 - Of the queries that tie for the most blocks, the one that started last is canceled.
@@ -32,6 +44,10 @@ None.
   enough to the data's size.
 - Programs grant the package `Random`, which is used for the file system's id alone.
 - A file may declare no readers. Writes to a file with no open reader succeed, and take no space.
+- Added readers are numbered on from the declared ones, and no number is used twice. `file.readers` and
+  `file.reader(number)` cover only the declared ones.
+- A closed reader, whether declared or added, keeps a few bytes of memory until its file is forgotten or
+  its query stops.
 - A reader stays open at the end of its file, and gets `:end` each time. It keeps no block by then,
   apart from its marks', but a small record stays in memory until the file's readers are closed or
   its query stops.
