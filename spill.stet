@@ -1,8 +1,9 @@
 // One temporary file: the blocks that it still holds, and where its readers and marks are.
 //
 // Each block counts the readers that are in it, and a mark counts as a reader that stands still. A
-// reader only goes back to a mark, so the oldest block has been passed for good once its count is
-// zero, and nothing has to search for the slowest reader or the earliest mark.
+// reader only goes back to a mark, and is only added while the first block is there. So the oldest
+// block has been passed for good once its count is zero, and nothing has to search for the slowest
+// reader or the earliest mark.
 
 import ./counter
 import ./device { Block, Device, Label, Owner, Positive }
@@ -23,6 +24,7 @@ pub type Spill {
   marks: Marks = Marks.new(),
   open_readers: Size,
   caught_up: Size,  // How many readers and marks have passed every block, and wait at the next one.
+  has_unstored_bytes: Bool = false,  // Whether any were written while no reader was open.
   pub readonly is_finished: Bool = false,
   pub readonly owner: ProofOnly<Owner>,
   pub readonly stream: ProofOnly<Stream>,
@@ -281,6 +283,7 @@ pub fn Spill.append(edit self, edit device: Device, bytes: [u8]) -> Size {
     proof marks_survive_append(@marks, @stream, device.block_size, bytes)
     proof @has_no_blocks_without_readers(device)
     @stream = proof_only(@stream.appended(bytes))
+    if not bytes.is_empty() { @has_unstored_bytes = true }
     return bytes.size
   }
 
@@ -348,6 +351,19 @@ pub fn Spill.finish(edit self, edit device: Device) {
       @pass_block(edit device, reader)
     }
   }
+}
+
+// Adds a reader at the first byte, and returns its number. It returns none if that byte has gone.
+pub fn Spill.add_reader(edit self) -> Size? {
+  if @recycled > 0 or @has_unstored_bytes { return none }
+
+  // A closed reader's number isn't used again, so its handle can't reach the new one.
+  number = @cursors.size
+  @stream = proof_only(@stream.with_new_reader())
+  @cursors.push(Cursor { index: 0, offset: 0 })
+  @open_readers += 1
+  @readers_in(0) = counter.next(@readers_in(0))
+  number
 }
 
 // Fills as much of the buffer as it can with the reader's next bytes.

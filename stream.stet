@@ -31,6 +31,10 @@ pub spec fn Stream.appended(self, bytes: [u8]) -> Stream {
 
 pub spec fn Stream.finished(self) -> Stream { Stream { ..self, is_finished: true } }
 
+pub spec fn Stream.with_new_reader(self) -> Stream {
+  Stream { ..self, positions: @positions + [some(0)] }
+}
+
 pub spec fn Stream.advanced(self, reader: Int, count: Int) -> Stream {
   position = @position(reader) else return self
   Stream { ..self, positions: @positions.with_item_at(reader, some(position + count)) }
