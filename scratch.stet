@@ -1,8 +1,8 @@
 // A temporary file system for query spills, on a simulated device.
 //
-// Each file belongs to a query and declares its readers. A block is reused as soon as the last of
-// them has passed it, unless one has marked a place that needs it. When the device is full, the
-// query holding the most blocks is canceled.
+// Each file belongs to a query and declares its readers, and can take more while it has its first
+// byte. A block is reused as soon as the last of them has passed it, unless one has marked a place
+// that needs it. When the device is full, the query holding the most blocks is canceled.
 
 pub module
 
@@ -39,6 +39,7 @@ pub type Error =
   | file_finished
   | reader_closed
   | mark_released
+  | start_gone  // The file's first bytes aren't stored, so it can't take another reader.
 
 Error is Shown {
   fn text(self) -> Text {
@@ -49,6 +50,7 @@ Error is Shown {
       :file_finished => "the file is finished, and can't be written to"
       :reader_closed => "the reader is closed"
       :mark_released => "the mark has been released"
+      :start_gone => "the start of the file has gone, so no reader can be added"
     }
   }
 }
@@ -200,6 +202,17 @@ pub fn File.reader(self, number: Size = 0) -> Reader {
   claim result.file == self and result.number == number
 
   Reader { file: self, number }
+}
+
+// Returns a new reader, which starts at the file's first byte. No block is kept in case of this
+// call, so it fails with `:start_gone` if the first one has been recycled, if bytes were written
+// while no reader was open, or if the file is finished and has no open reader.
+pub fn FileSystem.add_reader(edit self, file: File) -> Reader fails Error {
+  require @owns(file.query)
+
+  edit workspace = workspace_of(edit @queries, file.query)
+  number = workspace.add_reader(file.id) else fail Error.start_gone
+  Reader { file, number }
 }
 
 // Whether two handles reach one file. For the handles that `create` returns, that's just `==`.

@@ -116,6 +116,12 @@ pub fn Workspace.finish(edit self, edit device: Device, id: FileId) {
   if file.is_spent() { forget(edit @files, id) }
 }
 
+// Returns the new reader's number, or none if the file's first byte has gone.
+pub fn Workspace.add_reader(edit self, id: FileId) -> Size? {
+  edit file = try @files.get(id)
+  file.add_reader()
+}
+
 // Returns none if the reader is closed.
 pub fn Workspace.read(
   edit self,

@@ -10,6 +10,7 @@ type Call =
   | cancel
   | end_query
   | create
+  | add_reader
   | write
   | finish
   | read
@@ -34,6 +35,7 @@ fn make(call: Call, edit files: FileSystem, file: File, mark: Mark) {
     :cancel => files.cancel(file.query)
     :end_query => files.end_query(file.query)
     :create => _ = files.create(file.query)
+    :add_reader => _ = files.add_reader(file)
     :write => files.write(file, "more")
     :finish => files.finish(file)
     :read => _ = files.read(file.reader(), edit buffer)
