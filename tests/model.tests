@@ -2,7 +2,7 @@
 // for ever, moves one byte at a time, and works out which blocks are needed whenever it's asked.
 
 import random
-import scratch { Error, File, FileSystem, Mark, Query, Read, Status }
+import scratch { Error, File, FileSystem, Mark, Query, Read, Reader, Status }
 
 // A reader's position is a count of bytes, or none once it has closed.
 data ModelFile {
@@ -83,6 +83,16 @@ fn Model.write(edit self, file: Size, bytes: [u8]) {
   }
 }
 
+// A new reader needs every block of the file, and a file that hasn't been forgotten.
+fn Model.add_reader(edit self, number: Size) {
+  file = @files[number]
+  @check_running(file.query)
+  is_whole = @blocks_needed(number) == file.bytes.size.ceil_div(@block_size)
+  is_forgotten = file.is_finished and file.positions.all(position => position is none)
+  if is_forgotten or not is_whole { fail Error.start_gone }
+  @files[number].positions.push(0)
+}
+
 fn Model.read(edit self, file: Size, reader: Size, edit buffer: [u8]) -> Read {
   @check_running(@files[file].query)
   edit source = @files[file]
@@ -122,6 +132,7 @@ type Step =
   | cancel(u8)
   | end(u8)
   | create(u8, Readers)
+  | add_reader(u8)
   | write(u8, Length)
   | finish(u8)
   | read(u8, u8, Length)
@@ -147,6 +158,7 @@ type Pair {
   model: Model,
   queries: List<Query> = [],
   files: List<File> = [],
+  readers: List<List<Reader>> = [],  // Each file's declared readers, and then its added ones.
   marks: List<Mark> = [],
   rng: random.Rng = random.new(1),
 }
@@ -173,10 +185,20 @@ fn Pair.apply(edit self, step: Step) {
     }
     :create(pick, readers) => {
       query = picked(pick, @queries.size) else return
-      expect outcome(() => @files.push(@real.create(@queries[query], readers))) == outcome(() => {
-        @model.check_running(query)
-        @model.files.push(ModelFile { query, positions: List.filled(readers, some(0)) })
+      expect outcome(() => {
+        file = @real.create(@queries[query], readers)
+        @files.push(file)
+        @readers.push(List.filled_by(readers, number => file.reader(number)))
       })
+        == outcome(() => {
+          @model.check_running(query)
+          @model.files.push(ModelFile { query, positions: List.filled(readers, some(0)) })
+        })
+    }
+    :add_reader(pick) => {
+      file = picked(pick, @files.size) else return
+      expect outcome(() => @readers[file].push(@real.add_reader(@files[file])))
+        == outcome(() => @model.add_reader(file))
     }
     :write(pick, length) => {
       file = picked(pick, @files.size) else return
@@ -193,16 +215,16 @@ fn Pair.apply(edit self, step: Step) {
     }
     :read(pick, number, length) => {
       file = picked(pick, @files.size) else return
-      reader = picked(number, @files[file].readers) else return
+      reader = picked(number, @readers[file].size) else return
       var got = List.filled(length, u8(0)), wanted = List.filled(length, u8(0))
-      real = Outcome.found(@real.read(@files[file].reader(reader), edit got)) catch e { :failed(e) }
+      real = Outcome.found(@real.read(@readers[file][reader], edit got)) catch e { :failed(e) }
       model = Outcome.found(@model.read(file, reader, edit wanted)) catch e { :failed(e) }
       expect real == model and got == wanted
     }
     :close(pick, number) => {
       file = picked(pick, @files.size) else return
-      reader = picked(number, @files[file].readers) else return
-      @real.close(@files[file].reader(reader))
+      reader = picked(number, @readers[file].size) else return
+      @real.close(@readers[file][reader])
       @model.files[file].positions[reader] = none
       for edit mark in @model.marks {
         if mark.file == file and mark.reader == reader { mark.is_released = true }
@@ -210,8 +232,8 @@ fn Pair.apply(edit self, step: Step) {
     }
     :set_mark(pick, number) => {
       file = picked(pick, @files.size) else return
-      reader = picked(number, @files[file].readers) else return
-      expect outcome(() => @marks.push(@real.set_mark(@files[file].reader(reader))))
+      reader = picked(number, @readers[file].size) else return
+      expect outcome(() => @marks.push(@real.set_mark(@readers[file][reader])))
         == outcome(() => @model.set_mark(file, reader))
     }
     :return_to(pick) => {
@@ -282,4 +304,22 @@ test "a busy run with marks gives what the model gives" (
 ) {
   var pair = Pair.new(size, count), rng = random.new(seed)
   pair.run([Step.start, :create(0, 2)] + List.filled_by(250, _ => marking_step(edit rng)))
+}
+
+fn adding_step(edit rng: random.Rng) -> Step {
+  match rng.below(10) {
+    0 | 1 => :add_reader(u8(rng.below(4)))
+    2 => :close(u8(rng.below(4)), u8(rng.below(8)))
+    3 => :read(u8(rng.below(4)), u8(rng.below(8)), rng.below(13))
+    else => marking_step(edit rng)
+  }
+}
+
+test "a busy run with added readers gives what the model gives" (
+  size: BlockSize,
+  count: BlockCount,
+  seed: u32,
+) {
+  var pair = Pair.new(size, count), rng = random.new(seed)
+  pair.run([Step.start, :create(0, 1)] + List.filled_by(250, _ => adding_step(edit rng)))
 }

@@ -7,6 +7,7 @@ locked port Spills = FileSystem {
   start_query,
   cancel,
   create,
+  add_reader,
   write,
   finish,
   read,
@@ -82,5 +83,31 @@ test "readers of one file on different cores each return to their own marks" {
     Spills.finish(file)
     texts = cores.map([0, 1, 2], number => read_twice(file.reader(number)))
     expect texts.all(text => text == "abcabcdefdefgg") and Spills.blocks_used() == 0
+  })
+}
+
+test "a reader that's added as others read gets the whole file, or is refused" {
+  simulate(only: [], () => with Spills = FileSystem.new(2, 4) {
+    file = Spills.create(Spills.start_query(), 1)
+    Spills.write(file, "abcdefg")
+    Spills.finish(file)
+    texts = cores.map([0, 1, 2], job => {
+      if job == 0 { return some(read_twice(file.reader())) }
+      added = Spills.add_reader(file) catch :start_gone { return none }
+      some(read_twice(added))
+    })
+
+    expect texts.all(text => text is none or text == "abcabcdefdefgg")
+    expect texts[0] is not none and Spills.blocks_used() == 0
+  })
+}
+
+test "cores that add readers at the same time each get their own" {
+  simulate(only: [], () => with Spills = FileSystem.new(2, 4) {
+    file = Spills.create(Spills.start_query(), 1)
+    Spills.write(file, "abcdefg")
+    Spills.finish(file)
+    texts = cores.map([0, 1, 2], _ => read_twice(Spills.add_reader(file)))
+    expect texts.all(text => text == "abcabcdefdefgg") and Spills.blocks_used() == 4
   })
 }
