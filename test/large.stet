@@ -130,6 +130,32 @@ fn mark_every_reader(readers: Size) {
   ensure(files.blocks_used() == 0, "closing the readers releases their marks")
 }
 
+// Adds readers to a finished file, and then reads it with each of them in turn.
+fn added_readers(count: Size) {
+  var files = FileSystem.new(4, 8), buffer = [u8(0); 16]
+  file = files.create(files.start_query())
+  files.write(file, "abcdefgh")
+  files.finish(file)
+  readers = List.filled_by(count, _ => files.add_reader(file))
+  files.close(file.reader())
+  for reader in readers {
+    ensure(files.blocks_used() == 2, "the file is kept for an added reader")
+    ensure(files.read(reader, edit buffer) == :bytes(8), "an added reader reads the file")
+    ensure(buffer[..8] == "abcdefgh".bytes, "it gets the bytes that were written")
+  }
+
+  ensure(files.blocks_used() == 0, "the last added reader frees the file")
+}
+
+// Adds a reader for each block of a long file, and closes it at once.
+fn passing_readers(blocks: Size) {
+  var files = FileSystem.new(4, blocks)
+  file = files.create(files.start_query())
+  files.write(file, List.filled(4 * blocks, u8(0)))
+  for _ in 0..blocks { files.close(files.add_reader(file)) }
+  ensure(files.blocks_used() == blocks, "the declared reader keeps the file")
+}
+
 fn timed<E>(name: Str, load: fn() fails E) fails E {
   start = Clock.monotonic()
   load()
@@ -148,4 +174,6 @@ fn main() {
   timed("a million marks at once", () => mark_every_byte(1_000_000))
   timed("ten million marks, one at a time", () => passing_marks(10_000_000))
   timed("a million readers with a mark each", () => mark_every_reader(1_000_000))
+  timed("a million added readers", () => added_readers(1_000_000))
+  timed("a million readers added to a million blocks, and closed", () => passing_readers(1_000_000))
 }
