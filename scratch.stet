@@ -209,9 +209,23 @@ pub fn File.reader(self, number: Size = 0) -> Reader {
 // while no reader was open, or if the file is finished and has no open reader.
 pub fn FileSystem.add_reader(edit self, file: File) -> Reader fails Error {
   require @owns(file.query)
+  claim never panics except [counter.next]
+  claim if fails error { error == (refusal(@status(file.query)) else :start_gone) }
+
+  // A file that has its first byte gets one more reader, and nothing else changes.
+  claim if (old self).stream(file) is some(was) and was.has_start(@block_size()) {
+    succeeds
+      and result.file == file
+      and @stream(file) is some(now)
+      and now.has_added(result.number, was)
+  } else {
+    fails and identical(self, old self)
+  }
+
+  claim @changed_only_file(file, old self) and @blocks_used() == (old self).blocks_used()
 
   edit workspace = workspace_of(edit @queries, file.query)
-  number = workspace.add_reader(file.id) else fail Error.start_gone
+  number = workspace.add_reader(proof_only(@device), file.id) else fail Error.start_gone
   Reader { file, number }
 }
 

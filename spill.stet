@@ -44,6 +44,10 @@ pub type Spill {
   claim @caught_up == cursors_at(@cursors, @marks, @recycled + @held.size)
   claim @open_readers == @cursors.count(place => place is not none)
   claim @marks.next_id() == @stream.marks.size
+  // No mark waits for a reader that has yet to be added.
+  claim every mark in @stream.marks {
+    if mark is some(found) { found.reader < @cursors.size }
+  }
   claim every method except [readers_in] { @owner == old @owner }
 
 spec fn cursors_at(cursors: [Cursor?], marks: Marks, index: Int) -> Int {
@@ -116,7 +120,12 @@ spec fn Spill.is_laid_out(self, block_size: Int) -> Bool {
   size = @stream.bytes.size
   @stream.is_finished == @is_finished
     and @stream.positions.size == @cursors.size
-    and (@open_readers == 0 or size <= (@recycled + @held.size) * block_size)
+    and (size > 0 or (@recycled == 0 and not @has_unstored_bytes))
+    and (if @has_unstored_bytes {
+      @open_readers == 0
+    } else {
+      size <= (@recycled + @held.size) * block_size
+    })
     and (every i in 0..@held.size {
       0 < @held[i].size == min(block_size, size - (@recycled + i) * block_size)
     })
@@ -354,7 +363,16 @@ pub fn Spill.finish(edit self, edit device: Device) {
 }
 
 // Adds a reader at the first byte, and returns its number. It returns none if that byte has gone.
-pub fn Spill.add_reader(edit self) -> Size? {
+pub fn Spill.add_reader(edit self, device: ProofOnly<Device>) -> Size? {
+  proved require @is_on(device)
+  claim @is_on(device) and @blocks_held() == (old self).blocks_held()
+  claim if (old @stream).has_start(device.block_size) {
+    result is some(number) and @stream.has_added(number, old @stream)
+  } else {
+    result is none and identical(self, old self)
+  }
+
+  proof @holds_just_what_it_needs(0, device)
   if @recycled > 0 or @has_unstored_bytes { return none }
 
   // A closed reader's number isn't used again, so its handle can't reach the new one.

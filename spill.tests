@@ -115,18 +115,18 @@ test "a reader can be added until the first block is passed, however the blocks 
   expect spill.append(edit device, "abcdefghij") == 10
   _ = spill.next_text(edit device, 0, skipped)
   if skipped < block_size {
-    expect spill.add_reader() == 1
+    expect spill.add_reader(proof_only(device)) == 1
     spill.close(edit device, 0)
     expect spill.next_text(edit device, 1, 16) == "abcdefghij"
   } else {
-    expect spill.add_reader() is none and not spill.is_open(1)
+    expect spill.add_reader(proof_only(device)) is none and not spill.is_open(1)
   }
 }
 
 test "a reader can't be added once a byte has gone unstored" {
   var device = Device.new(4, 1), spill = new_spill(0)
-  expect spill.append(edit device, "") == 0 and spill.add_reader() == 0
+  expect spill.append(edit device, "") == 0 and spill.add_reader(proof_only(device)) == 0
   spill.close(edit device, 0)
   expect spill.append(edit device, "a") == 1 and spill.append(edit device, "") == 0
-  expect spill.add_reader() is none
+  expect spill.add_reader(proof_only(device)) is none
 }

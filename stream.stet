@@ -35,6 +35,14 @@ pub spec fn Stream.with_new_reader(self) -> Stream {
   Stream { ..self, positions: @positions + [some(0)] }
 }
 
+// Whether the only change since `before` is a new reader at the first byte, with no marks and a
+// number that no reader has had.
+pub spec fn Stream.has_added(self, reader: Int, before: Stream) -> Bool {
+  self == before.with_new_reader()
+    and reader == before.positions.size
+    and every mark: Int { @mark_position(reader, mark) is none }
+}
+
 pub spec fn Stream.advanced(self, reader: Int, count: Int) -> Stream {
   position = @position(reader) else return self
   Stream { ..self, positions: @positions.with_item_at(reader, some(position + count)) }
@@ -86,6 +94,12 @@ pub spec fn Stream.needs_block(self, index: Int, block_size: Int) -> Bool {
   }
 
   0 <= index * block_size < @bytes.size and (has_reader or has_mark)
+}
+
+// Whether a new reader could have every byte: there are none yet, or the first block is still
+// needed.
+pub spec fn Stream.has_start(self, block_size: Int) -> Bool {
+  @bytes.size == 0 or @needs_block(0, block_size)
 }
 
 // A block is passed at its end, or at the end of a finished file.

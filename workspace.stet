@@ -117,9 +117,17 @@ pub fn Workspace.finish(edit self, edit device: Device, id: FileId) {
 }
 
 // Returns the new reader's number, or none if the file's first byte has gone.
-pub fn Workspace.add_reader(edit self, id: FileId) -> Size? {
+pub fn Workspace.add_reader(edit self, device: ProofOnly<Device>, id: FileId) -> Size? {
+  proved require @is_on(device)
+  claim @is_on(device) and @changed_only(id, old self) and @blocks_held == old @blocks_held
+  claim if (old self).stream(id) is some(was) and was.has_start(device.block_size) {
+    result is some(number) and @stream(id) is some(now) and now.has_added(number, was)
+  } else {
+    result is none and identical(self, old self)
+  }
+
   edit file = try @files.get(id)
-  file.add_reader()
+  file.add_reader(device)
 }
 
 // Returns none if the reader is closed.
