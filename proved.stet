@@ -11,6 +11,7 @@ pub type Call =
   | cancel(Query)
   | end_query(Query)
   | create(Query, Size)
+  | add_reader(File)
   | write(File, List<u8>)
   | finish(File)
   | read(Reader, Size)
@@ -36,7 +37,51 @@ pub fn reader_gets_what_was_written(
   claim succeeds and result
 
   file = files.create(query, readers)
-  var written = List<u8>(), received = List<u8>(), is_finished = false
+  follow(edit files, file, number, [], false, calls)
+}
+
+// The same goes for a reader that's added to a file, unless its first byte has gone. It gets the
+// bytes that were written before it came, from the very first, and then the rest.
+pub fn added_reader_gets_what_was_written(
+  edit files: FileSystem,
+  file: File,
+  written: [u8],
+  is_finished: Bool,
+  calls: [Call],
+) -> Bool {
+  require files.owns(file.query)
+  proved require files.stream(file) is some(stream)
+    and stream.bytes == written
+    and stream.is_finished == is_finished
+  claim if (old files).stream(file) is some(was) and was.has_start((old files).block_size()) {
+    succeeds and result
+  } else {
+    fails :start_gone
+  }
+
+  reader = files.add_reader(file)
+  follow(edit files, reader.file, reader.number, written, is_finished, calls)
+}
+
+// Makes the calls, and says whether a reader that starts at the first byte got the right answers.
+fn follow(
+  edit files: FileSystem,
+  file: File,
+  number: Size,
+  written_before: [u8],
+  was_finished: Bool,
+  calls: [Call],
+) -> Bool {
+  proved require files.owns(file.query)
+  proved require files.stream(file) is some(stream)
+    and stream.bytes == written_before
+    and stream.is_finished == was_finished
+    and stream.position(number) == 0
+    and every id: MarkId { stream.mark_position(number, id) is none }
+  claim succeeds and result
+
+  query = file.query
+  var written = copy written_before, received = List<u8>(), is_finished = was_finished
   var marked = Map<MarkId, Size>(), ever_marked = Set<MarkId>()
   for call in calls {
     invariant files.owns(query) and received.is_prefix_of(written)
@@ -53,6 +98,10 @@ pub fn reader_gets_what_was_written(
       :cancel(target) => files.cancel(target)
       :end_query(target) => files.end_query(target)
       :create(target, count) => _ = files.create(target, count) catch _ {}
+      :add_reader(target) => {
+        added = files.add_reader(target) catch _ { continue }
+        if is_reader_of(added, file, number) { return false }
+      }
       :write(target, bytes) => {
         files.write(target, bytes)
         if target.is_same(file) { written.extend(bytes) }
@@ -113,6 +162,43 @@ pub fn reader_gets_what_was_written(
     }
 
     if files.status(query) != :running { break }
+
+    // Taking one kind of call at a time keeps the search short.
+    prove files.stream(file) is some(stream)
+        and stream.position(number) == received.size
+        and (every id: MarkId { stream.mark_position(number, id) == marked.get(id) })
+        and every id in ever_marked { id < stream.marks.size } by {
+      cases call
+    }
+  }
+
+  true
+}
+
+// No call opens a closed reader or gives its handle to a new one, for as long as its file is
+// remembered. So this holds for any number of calls.
+pub fn closed_reader_stays_closed(edit files: FileSystem, closed: Reader, call: Call) -> Bool {
+  require files.owns(closed.file.query)
+  proved require files.stream(closed.file) is some(stream) and stream.has_closed(closed.number)
+  claim if succeeds { result }
+  claim if files.stream(closed.file) is some(stream) { stream.has_closed(closed.number) }
+
+  match call {
+    :start_query => _ = files.start_query()
+    :cancel(query) => files.cancel(query)
+    :end_query(query) => files.end_query(query)
+    :create(query, readers) => _ = files.create(query, readers)
+    :add_reader(file) => return not is_reader_of(files.add_reader(file), closed.file, closed.number)
+    :write(file, bytes) => files.write(file, bytes)
+    :finish(file) => files.finish(file)
+    :read(reader, size) => {
+      var buffer = List.filled(size, u8(0))
+      _ = files.read(reader, edit buffer)
+    }
+    :close(reader) => files.close(reader)
+    :set_mark(reader) => _ = files.set_mark(reader)
+    :return_to(mark) => files.return_to(mark)
+    :release(mark) => files.release(mark)
   }
 
   true

@@ -379,7 +379,7 @@ pub fn Spill.add_reader(edit self, device: ProofOnly<Device>) -> Size? {
   number = @cursors.size
   @stream = proof_only(@stream.with_new_reader())
   @cursors.push(Cursor { index: 0, offset: 0 })
-  @open_readers += 1
+  @open_readers = counter.next(@open_readers)
   @readers_in(0) = counter.next(@readers_in(0))
   number
 }

@@ -25,6 +25,11 @@ pub spec fn Stream.position(self, reader: Int) -> Int? {
   if 0 <= reader < @positions.size { @positions[reader] } else { none }
 }
 
+// Whether the stream has had this reader, and it has closed.
+pub spec fn Stream.has_closed(self, reader: Int) -> Bool {
+  0 <= reader < @positions.size and @positions[reader] is none
+}
+
 pub spec fn Stream.appended(self, bytes: [u8]) -> Stream {
   Stream { ..self, bytes: @bytes + bytes }
 }

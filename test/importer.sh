@@ -36,6 +36,7 @@ fn spill(edit files: FileSystem, query: Query) -> Bool {
   file = files.create(query)
   files.write(file, "row")
   files.finish(file)
+  added = files.add_reader(file)
   mark = files.set_mark(file.reader())
   _ = files.read(file.reader(), edit buffer)
   files.return_to(mark)
@@ -43,7 +44,9 @@ fn spill(edit files: FileSystem, query: Query) -> Bool {
   buffer = [u8(0); 3]
   found = files.read(file.reader(), edit buffer)
   files.close(file.reader())
-  found == :bytes(3) and buffer[..] == "row".bytes
+  var again = [u8(0); 3]
+  found_again = files.read(added, edit again)
+  found == :bytes(3) and buffer[..] == "row".bytes and found_again == found and again == buffer
 }
 
 fn give_up(edit files: FileSystem, query: Query) {
