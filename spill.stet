@@ -335,6 +335,11 @@ pub fn Spill.append(edit self, edit device: Device, bytes: [u8]) -> Size {
     prove @is_laid_out(block_size)
   }
 
+  // These steps shorten the search, which every importer's release repeats.
+  prove (@recycled + @held.size - 1) * block_size
+    < @stream.bytes.size
+    <= (@recycled + @held.size) * block_size
+  prove @stream.bytes.size.ceil_div(block_size) == @recycled + @held.size
   done
 }
 
