@@ -46,7 +46,7 @@
 - A file may declare no readers. Writes to a file with no open reader succeed, and take no space.
 - Added readers are numbered on from the declared ones, and no number is used twice. `file.readers` and
   `file.reader(number)` cover only the declared ones.
-- A closed reader, whether declared or added, keeps a few bytes of memory until its file is forgotten or
+- A closed reader, whether declared or added, keeps a small record in memory until its file is forgotten or
   its query stops.
 - A reader stays open at the end of its file, and gets `:end` each time. It keeps no block by then,
   apart from its marks', but a small record stays in memory until the file's readers are closed or

@@ -87,6 +87,20 @@ fn main() {
 }
 ```
 
+## Adding a reader
+
+`files.add_reader(file)` returns a new reader, which starts at the file's first byte and is then like
+any other. The file may be finished or not, and its other readers may have begun or closed.
+
+No block is kept in case a reader is added, so the call fails with `:start_gone` if:
+
+- the first block has been recycled, because every reader and mark had passed it or gone
+- bytes were written while the file had no open reader, since those are never stored
+- the file is finished and has no open reader, since it's then forgotten, even if it was empty.
+
+So add the reader before the others leave the first block, or be ready to produce the rows again. A
+mark in the first block makes sure of the call, but keeps the whole file until it's released.
+
 ## Calls
 
 | Call | What it does |
@@ -94,6 +108,7 @@ fn main() {
 | `FileSystem.new(block_size, block_count)` | Makes the device, which takes memory only as its blocks are first used. |
 | `start_query()` | Returns a new `Query`. |
 | `create(query, readers = 1)` | Returns an empty `File`. Its readers are `file.reader(0)`, `file.reader(1)` and so on. |
+| `add_reader(file)` | Returns a new `Reader` at the file's first byte, if that's still there. Keep the handle, as `file.reader` gives only the declared ones. |
 | `write(file, bytes)` | Appends all the bytes. If no block is free, it cancels the query holding the most, which may be its own. |
 | `finish(file)` | Ends the file. |
 | `read(reader, edit buffer)` | Returns `:bytes(count)`, `:end`, or `:not_yet` if the reader has caught up with an unfinished file. It never waits. |
@@ -107,11 +122,11 @@ fn main() {
 | `owns(query)` | Says whether this file system started the query. For the other handles, pass `file.query`, `reader.file.query` or `mark.reader.file.query`. |
 | `blocks_used()`, `peak_blocks_used()`, `block_size()`, `block_count()` | Describe the device. |
 
-`create`, `write`, `finish`, `read`, `set_mark` and `return_to` fail with `:canceled`, `:out_of_space`
-or `:query_ended` once their query has stopped. Otherwise `write` can fail with `:file_finished`, and
-the last three with `:reader_closed`. If its reader is open, returning to a released mark fails with
-`:mark_released`. Passing a handle to a file system that didn't make it is a panic, before anything
-is read or changed.
+`create`, `add_reader`, `write`, `finish`, `read`, `set_mark` and `return_to` fail with `:canceled`,
+`:out_of_space` or `:query_ended` once their query has stopped. Otherwise `add_reader` can fail with
+`:start_gone`, `write` with `:file_finished`, and the last three with `:reader_closed`. If its reader
+is open, returning to a released mark fails with `:mark_released`. Passing a handle to a file system
+that didn't make it is a panic, before anything is read or changed.
 
 A `FileSystem` has one owner. To share it between cores, make a `locked port` from it, as
 tests/sharing.tests does. A panic inside that port ends the whole program, even under
@@ -126,8 +141,11 @@ case, and need nearly twice their size.
 test/large.stet times the package. On one core, writing 1 GiB and reading it back took 0.15 s in
 64 KiB pieces (0.3 to 0.9 s if the device's memory was new), and about 2 s in 16-byte pieces, or 15 ns
 a call. Reads and writes don't slow down with more readers or files. `finish` looks at each of the
-file's readers and marks, `close` at that reader's marks, and running out of space at each query that
-hasn't been ended.
+file's marks and readers, even closed ones, `close` at that reader's marks, and running out of space at
+each query that hasn't been ended.
+
+`add_reader` takes constant time on average. Adding a million readers to a small file and reading it
+with each took 0.04 s.
 
 Apart from the blocks that they free, the calls on marks take constant time on average, as they use
 hash tables that grow and shrink. Setting a million marks, returning to each and releasing them took
@@ -147,6 +165,11 @@ on the calls in scratch.stet are written in its terms, and proved.stet puts them
   another reader or mark, or raises the number of blocks in use. One that fails gives the reason
   above, and leaves every reader and mark where it was. A reader's marks never share a handle, even
   with one that was released.
+- **Added readers.** `add_reader` succeeds exactly if the query is running, the file hasn't been
+  forgotten, and it's empty or still holds its first block. The new reader gets the bytes as above, from
+  the very first. The call moves no other reader or mark, and leaves the number of blocks in use as it
+  was. If it fails, it gives the reason above and changes nothing. For as long as a file is remembered,
+  no two of its readers share a handle, and a closed one stays closed.
 - **Whose blocks.** Every block that a file holds is allocated to that file, so no two files ever
   share one. The number in use is always the total that the files hold.
 - **When a block is free.** Between calls, a running query's file holds a block exactly if an open
@@ -155,9 +178,9 @@ on the calls in scratch.stet are written in its terms, and proved.stet puts them
 - **Reuse.** A freed block is reused before the device stores another. So it stores just as many
   blocks as have ever been in use at once, and never more than `block_count`.
 - **Canceling.** `cancel` and `end_query` free all of the query's blocks, and leave every other
-  query and its bytes as they were. A canceled query holds nothing, and its `create`, `write`,
-  `finish`, `read`, `set_mark` and `return_to` fail with the reason, so a dropped file never seems
-  complete.
+  query and its bytes as they were. A canceled query holds nothing, and its `create`, `add_reader`,
+  `write`, `finish`, `read`, `set_mark` and `return_to` fail with the reason, so a dropped file never
+  seems complete.
 - **Running out of space.** If the free blocks are enough for a write to a running query's unfinished
   file, it succeeds and cancels nobody. Otherwise it cancels a query only when the rest of the write
   has no free block to go in, and no query holds more, counting the write so far as the writer's. The
@@ -175,16 +198,18 @@ chance. That each call makes this check is tested, and not proved.
 
 `stet add` reports one call of `panic`, in counter.stet. It's reached if a count passes 2^56: the
 queries started, the blocks that a reader has passed, the blocks that a file has recycled, the marks
-that have been set in a file, or the readers and marks that are in one block.
+that have been set in a file, a file's open readers, or the readers and marks that are in one block.
 
 ## What's only tested
 
 - Who loses a tie, and that `peak_blocks_used` returns the device's peak, against a plain model with
-  generated calls. That model also checks the bytes, marks, blocks and cancels again.
-- That the handle of an ended query or a forgotten file never reaches a newer one.
+  generated calls. That model also checks the bytes, marks, added readers, blocks and cancels again.
+- That the handle of an ended query or a forgotten file never reaches a newer one. A closed reader of
+  such a file relies on that to stay closed.
 - A merge's peak space, and the demo's sort.
 - That a file's bookkeeping gives back its memory as its blocks are freed and its marks released.
-- That the calls on marks stay fast with a million marks or readers, which test/large.stet times.
+- That `add_reader` and the calls on marks stay fast with a million marks, readers or blocks, which
+  test/large.stet times.
 - Sharing between cores.
 - That a program which adds the package can be released, and that both examples above run as shown,
   by test/importer.sh.
