@@ -99,7 +99,7 @@ No block is kept in case a reader is added, so the call fails with `:start_gone`
 - the file is finished and has no open reader, since it's then forgotten, even if it was empty.
 
 So add the reader before the others leave the first block, or be ready to produce the rows again. A
-mark in the first block makes sure of the call, but keeps the whole file until it's released.
+mark at the first byte keeps the call possible, but holds the whole file until it's released.
 
 ## Calls
 
