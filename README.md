@@ -153,25 +153,27 @@ hash tables that grow and shrink. Setting a million marks, returning to each and
 
 ## What's proved
 
-These hold for any block size and any sequence of calls. stream.stet says what a file is, the claims
-on the calls in scratch.stet are written in its terms, and proved.stet puts them together.
+These hold for any device and any sequence of calls, with one gap. It's only tested that the handle of
+an ended query or a *forgotten* file (one that's finished and has no open reader) never reaches a newer
+one. The rules rely on that if you go on using such a handle, as when you end a query twice, or close a
+finished file's last reader twice.
 
 - **The bytes.** While a reader is open and its query is running, its reads succeed and give exactly
   the bytes written, in order, whatever is done to other files and queries. A read gives as many as
   fit, and leaves the rest of the buffer alone. It says `:end` only when a finished file has been
   read in full, and `:not_yet` only when an unfinished one has.
-- **Marks.** While its query runs, returning to an unreleased mark succeeds, and its reader then gets
-  exactly the bytes written from that place, whatever calls came between. No call on a mark moves
-  another reader or mark, or raises the number of blocks in use. One that fails gives the reason
-  above, and leaves every reader and mark where it was. A reader's marks never share a handle, even
+- **Marks.** Returning to a mark succeeds until it's released, its reader is closed or its query
+  stops. The reader then gets exactly the bytes written from that place, whatever calls came between.
+  No call on a mark moves another reader or mark, or raises the number of blocks in use. One that fails
+  gives the reason listed under Calls, and moves nothing. A reader's marks never share a handle, even
   with one that was released.
 - **Added readers.** `add_reader` succeeds exactly if the query is running, the file hasn't been
-  forgotten, and it's empty or still holds its first block. The new reader gets the bytes as above, from
-  the very first. The call moves no other reader or mark, and leaves the number of blocks in use as it
-  was. If it fails, it gives the reason above and changes nothing. For as long as a file is remembered,
-  no two of its readers share a handle, and a closed one stays closed.
-- **Whose blocks.** Every block that a file holds is allocated to that file, so no two files ever
-  share one. The number in use is always the total that the files hold.
+  forgotten, and it's empty or still holds its first block. The new reader gets every byte, from the
+  first. The call moves no other reader or mark, and leaves the number of blocks in use as it was. If it
+  fails, it gives the reason listed under Calls, and changes nothing. No two readers of a file share a
+  handle, and a closed one stays closed.
+- **Whose blocks.** No two files ever share a block. The number in use is always the total that the
+  files hold.
 - **When a block is free.** Between calls, a running query's file holds a block exactly if an open
   reader or an unreleased mark has yet to pass it. A block is passed at its end, or at the end of a
   finished file.
@@ -182,19 +184,24 @@ on the calls in scratch.stet are written in its terms, and proved.stet puts them
   `write`, `finish`, `read`, `set_mark` and `return_to` fail with the reason, so a dropped file never
   seems complete.
 - **Running out of space.** If the free blocks are enough for a write to a running query's unfinished
-  file, it succeeds and cancels nobody. Otherwise it cancels a query only when the rest of the write
-  has no free block to go in, and no query holds more, counting the write so far as the writer's. The
-  reason is always `:out_of_space`. Apart from `cancel` and `end_query`, no other call stops a query.
+  file, it succeeds and cancels nobody. A write cancels a query only when it needs a block and none is
+  free, and then it's one that holds the most. The blocks that the write has already taken count as
+  the writer's. The reason is always `:out_of_space`. Only `write`, `cancel` and `end_query` stop a query.
 - **No panics or hangs,** apart from those in the next section. Every loop ends, and every index is
   in range.
 
-The proofs take Stet's own libraries as correct, and don't cover running out of memory.
+The proofs take Stet's own libraries as correct, and don't cover running out of memory. To read them,
+start with stream.stet, which says what a file is. The claims on the calls in scratch.stet are written
+in its terms, and proved.stet puts them together.
 
 ## What's checked at run time
 
 A call panics if it's given another file system's handle, or if a file is asked for a reader that it
 didn't declare. File systems know their handles by a random 63-bit id, so two could share one by
 chance. That each call makes this check is tested, and not proved.
+
+`FileSystem.new` panics if the block size or count is less than 1, and `create` if the number of readers
+is negative. So check those first if they come from a setting.
 
 `stet add` reports one call of `panic`, in counter.stet. It's reached if a count passes 2^56: the
 queries started, the blocks that a reader has passed, the blocks that a file has recycled, the marks
@@ -204,8 +211,7 @@ that have been set in a file, a file's open readers, or the readers and marks th
 
 - Who loses a tie, and that `peak_blocks_used` returns the device's peak, against a plain model with
   generated calls. That model also checks the bytes, marks, added readers, blocks and cancels again.
-- That the handle of an ended query or a forgotten file never reaches a newer one. A closed reader of
-  such a file relies on that to stay closed.
+- That the handle of an ended query or a forgotten file never reaches a newer one.
 - A merge's peak space, and the demo's sort.
 - That a file's bookkeeping gives back its memory as its blocks are freed and its marks released.
 - That `add_reader` and the calls on marks stay fast with a million marks, readers or blocks, which
