@@ -48,3 +48,49 @@ Each rule was read against its claims. README.md could mislead in two places:
 - It tied the reuse of old handles to closed readers alone, but the other rules rely on it too. In a
   trial copy where `end_query` let a newer query have the same handle, all 265 claims were still proved,
   though the old handle could then reach the newer query's files. Five tests caught it.
+
+## 2027-01-07, at 8d78579
+
+**No bug was found.** This review looked where the one above didn't.
+
+### What was tried
+Apart from the last item, all of it ran in a program that adds the package, or in that program's tests.
+
+- Every sequence of 7 calls, chosen from 14, on one file and a rival query: 265 million in all. They ran on
+  four devices of 2 to 4 blocks, with 0 to 2 declared readers. Every answer, cancel, count of blocks and
+  peak matched a new model, which did notice when a trial copy broke ties the other way.
+- A million merges of 1 to 12 runs, with just one spare block for each run. They had empty runs, rows
+  larger than a block, added readers and marks. None ran out of space or lost a byte.
+- Three readers that follow a writer from other cores, for 200 MB through a device of 256 KiB, and a file
+  that's fed from its own reader ten million times.
+- 150 jobs on a shared file system, each stopped by a panic, a CPU limit or a memory limit. Ending each
+  query freed all of its blocks, and another query kept its bytes.
+- 1 GiB in blocks of 512 bytes to 1 GiB, a device of 2^56 blocks, and 1,025 MiB under a memory limit of
+  1,200 MiB. All worked. A block size or a number of readers of 2^40 runs out of memory.
+- Marks whose ids are evenly spaced, and replacing marks at random among up to 900,000. Neither took more
+  than 0.7 µs a step.
+- Handles as keys of a Map or a Set, which compiles, and editing their fields, which doesn't. Four million
+  file systems made on four cores all had different ids.
+- The package's own `stet release`, and those of its tests that can run as JavaScript (63) and Wasm (59).
+
+### For the owner to decide
+The five above still stand. README.md or NOTES.md gives the rule behind each of these but the second, and
+they could hurt a user. The worst is first.
+
+1. **A query whose handle is lost can't be ended, and a live one may be canceled in its place.** On a shared
+   device of 64 blocks, two jobs each start a query, take 25 blocks and panic. A third then writes 40 blocks.
+   One dead query is canceled, and then the writer, while the other dead one keeps its 25. No call lists
+   the queries. Starting and ending the query outside `tasks.isolated` avoids it, which README.md could say.
+2. **Forgotten files keep memory until their query stops,** about 150 bytes for each of the most that it
+   had at once. Fifty running queries each made 100,000 files, and then finished and closed them all. That
+   took 729 MiB with no file or block left, where one such query took 36 MiB.
+3. **In an importer's tests, two file systems can easily share an id.** In a test with a generated
+   parameter, `Random.below` gave 0 to both. A wrote `mine` and B wrote `hers`. B then said that it `owns`
+   A's query, and gave `hers` to A's reader, with no panic. Giving each its own `FakeRandom.new()` does the
+   same. README.md says only that they could share one "by chance".
+4. **One foreign handle ends a whole program that shares its file system.** Passing another file system's
+   query to `end_query` through a locked port exited with 101, even under `tasks.isolated`.
+5. **A query can be canceled for bytes that it has already read.** On 8 blocks of 4 bytes, P writes one
+   byte to each of five unfinished files, and reads them all. Q writes 13 bytes, and P is canceled.
+6. **A file that's given up without `finish` keeps about 290 bytes,** even with all of its readers closed.
+   A million of them in one query took 281 MiB, and at most 13 MiB when each was also finished.
