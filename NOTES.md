@@ -1,15 +1,7 @@
 # Notes
 
 ## Open questions about the spec
-- **What should `add_reader` do once a file's first bytes have gone?** The ticket starts every added
-  reader at the first byte. But by rule 3 the first block is freed as soon as it's passed, and bytes
-  that are written with no open reader are never stored. Starting anywhere else would break rule 1,
-  so the call fails with `:start_gone`. To keep the choice open, a query can hold a mark at the start,
-  but that keeps the whole file on the device, as a spare reader does.
-- **Should an empty file take a reader even after it's finished and its readers have all closed?**
-  Today that fails with `:start_gone` too. Such a file is forgotten, so nothing says that it was
-  empty. Remembering that would take memory for each empty file until its query stops, even in
-  programs that add no reader.
+None.
 
 ## Rules that must always hold
 1. Each reader receives exactly the bytes written, in order, from the start of the file or from the
@@ -34,6 +26,8 @@
     device. If the call fails, it changes nothing.
 15. A closed reader stays closed, and its handle never reaches a reader that's added later.
 16. On average, adding a reader doesn't slow down with more readers or a longer file.
+17. Adding a reader fails with `:start_gone` once the file's first bytes have gone, and for a forgotten
+    file, even an empty one.
 
 ## Other rules
 - Of the queries that tie for the most blocks, the one that started last is canceled.
