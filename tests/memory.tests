@@ -1,8 +1,8 @@
-// The bookkeeping takes memory for the blocks and marks that are in use, and not for all that ever
-// were.
+// The bookkeeping takes memory for what's in use, and not for all that ever was.
 
-import scratch { File, FileSystem }
+import scratch { File, FileSystem, Reader }
 import tasks
+import ./helpers { next, with_file }
 
 // Blocks of one byte make the bookkeeping as large as it can be, for the least work.
 const block_count = 4096
@@ -84,5 +84,25 @@ test "released marks give back their memory, even while another is kept" {
       files.return_to(kept)
       expect files.read(kept.reader, edit buffer) == :not_yet
     }
+  })
+}
+
+// That's less than a byte for each pass of the loops that it limits.
+const tiny_limits = tasks.Limits { memory: 16 << 10 }
+
+test "rescanning a file with added readers doesn't fill memory" {
+  tasks.isolated(tiny_limits, () => {
+    var (files, file) = with_file("abcdefgh", block_count: 64)
+    var first: Reader? = none
+    for _ in 0..20_000 {
+      reader = files.add_reader(file)
+      expect next(edit files, reader) == "abcdefgh"
+      files.close(reader)
+      expect files.blocks_used() == 2
+      if first is none { first = reader }
+    }
+
+    expect next(edit files, first else panic("a reader was added")) fails :reader_closed
+    expect next(edit files, file.reader()) == "abcdefgh" and files.blocks_used() == 0
   })
 }
