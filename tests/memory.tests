@@ -1,5 +1,6 @@
 // The bookkeeping takes memory for what's in use, and not for all that ever was.
 
+import random
 import scratch { File, FileSystem, Reader }
 import tasks
 import ./helpers { next, with_file }
@@ -104,5 +105,57 @@ test "rescanning a file with added readers doesn't fill memory" {
 
     expect next(edit files, first else panic("a reader was added")) fails :reader_closed
     expect next(edit files, file.reader()) == "abcdefgh" and files.blocks_used() == 0
+  })
+}
+
+// Each of many files or queries in turn gets a batch of things, and then gives up all but a few.
+const owners = 64
+const batch_size = 1024
+
+type Order = oldest_first | newest_first | shuffled(u32)
+type FewKept = Size where it <= 3
+
+// The positions in a batch, in the order that they're given up.
+fn Order.positions(self) -> List<Int> {
+  var positions = List.filled_by(batch_size, at => at)
+  match self {
+    :oldest_first => {}
+    :newest_first => positions.reverse()
+    :shuffled(seed) => {
+      var rng = random.new(seed)
+      rng.shuffle(edit positions)
+    }
+  }
+
+  positions
+}
+
+test "closed readers give back their memory in any order, even while others stay open" (
+  order: Order,
+  kept: FewKept,
+  is_finished: Bool,
+  is_marked: Bool,
+) {
+  // That's room for one batch, and for those that are kept.
+  tasks.isolated(tasks.Limits { memory: 256 << 10 }, () => {
+    var files = FileSystem.new(4, owners), open = List<Reader>()
+    query = files.start_query()
+    for _ in 0..owners {
+      file = files.create(query)
+      open.push(file.reader())
+      files.write(file, "abcd")
+      if is_finished { files.finish(file) }
+
+      batch = List.filled_by(batch_size, _ => files.add_reader(file))
+      positions = order.positions()
+      for at in positions.last_items(kept) { open.push(batch[at]) }
+      for at in positions[..batch_size - kept] {
+        if is_marked { _ = files.set_mark(batch[at]) }
+        files.close(batch[at])
+      }
+    }
+
+    for reader in open { expect next(edit files, reader) == "abcd" }
+    expect files.blocks_used() == 0
   })
 }
