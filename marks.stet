@@ -4,9 +4,7 @@
 // an IdMap, since that never gives its memory back.
 
 import ./counter
-
-// A map with room for this few entries isn't worth shrinking.
-const few_entries = 16
+import ./shrinking { remove_and_shrink }
 
 // A reader's or a mark's place. The index counts blocks from the start of the file, even recycled
 // ones.
@@ -220,18 +218,4 @@ spec fn Group.has_moved(self, from: Cursor, to: Cursor, before: Group) -> Bool {
 // How many more marks a block has, once this many have moved from one place to another.
 pub spec fn gain(index: Int, from: Cursor, to: Cursor, moved: Int) -> Int {
   (if index == to.index { moved } else { 0 }) - (if index == from.index { moved } else { 0 })
-}
-
-// A map keeps its memory as it empties. `most` is how large it has been since it last shrank, and
-// waiting until three quarters have gone keeps the cost for each entry constant.
-fn remove_and_shrink<V: Owned>(edit map: Map<Size, V>, edit most: Size, key: Size) -> V? {
-  size = map.size
-  value = try map.swap_remove(key)
-  most = max(most, size)
-  if most > few_entries and map.size < most / 4 {
-    map.shrink_to_fit()
-    most = map.size
-  }
-
-  value
 }

@@ -35,5 +35,7 @@ test "the marks that are left are still found after the maps shrink" {
   readers = each(1, 200)
   ids = List.filled_by(200, n => marks.add(n % readers, in_block(n)))
   for n, id in ids { expect marks.remove(n % readers, id) == in_block(n) }
-  expect marks.boxed is some(table) and table.groups.is_empty() and table.most_groups <= few_entries
+  expect marks.boxed is some(table)
+    and table.groups.is_empty()
+    and table.most_groups <= shrinking.few_entries
 }
