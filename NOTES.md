@@ -28,6 +28,7 @@ None.
 16. On average, adding a reader doesn't slow down with more readers or a longer file.
 17. Adding a reader fails with `:start_gone` once the file's first bytes have gone, and for a forgotten
     file, even an empty one.
+18. Memory doesn't grow with the added readers already closed, in whatever order they close.
 
 ## Other rules
 - Of the queries that tie for the most blocks, the one that started last is canceled.
@@ -40,8 +41,8 @@ None.
 - A file may declare no readers. Writes to a file with no open reader succeed, and take no space.
 - Added readers are numbered on from the declared ones, and no number is used twice. `file.readers` and
   `file.reader(number)` cover only the declared ones.
-- A closed reader, whether declared or added, keeps a small record in memory until its file is forgotten or
-  its query stops.
+- A declared reader that has closed keeps a small record in memory until its file is forgotten or its
+  query stops.
 - A reader stays open at the end of its file, and gets `:end` each time. It keeps no block by then,
   apart from its marks', but a small record stays in memory until the file's readers are closed or
   its query stops.

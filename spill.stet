@@ -6,6 +6,7 @@
 // reader or the earliest mark.
 
 import ./counter
+import ./cursors { Cursors }
 import ./device { Block, Device, Label, Owner, Positive }
 import ./marks { Cursor, MarkId, Marks }
 import ./stream { Stream }
@@ -18,9 +19,9 @@ type Held { block: Block, size: Size, readers: Size }
 
 pub type Spill {
   held: Deque<Held> = Deque(),
-  most_held: Size = 0,     // How large `held` has been since it last shrank.
-  recycled: Size = 0,      // How many blocks came before those in `held`.
-  cursors: List<Cursor?>,  // A reader that has closed has none.
+  most_held: Size = 0,  // How large `held` has been since it last shrank.
+  recycled: Size = 0,   // How many blocks came before those in `held`.
+  cursors: Cursors,
   marks: Marks = Marks.new(),
   open_readers: Size,
   caught_up: Size,  // How many readers and marks have passed every block, and wait at the next one.
@@ -30,7 +31,7 @@ pub type Spill {
   pub readonly stream: ProofOnly<Stream>,
 }
   // No open reader is in or before a recycled block.
-  claim every place in @cursors {
+  claim every place in @cursors.all {
     if place is some(cursor) { @recycled <= cursor.index <= @recycled + @held.size }
   }
   // Nor is any mark.
@@ -39,10 +40,10 @@ pub type Spill {
   }
   // The counts agree with the cursors and the marks.
   claim every i in 0..@held.size {
-    @held[i].readers == cursors_at(@cursors, @marks, @recycled + i)
+    @held[i].readers == cursors_at(@cursors.all, @marks, @recycled + i)
   }
-  claim @caught_up == cursors_at(@cursors, @marks, @recycled + @held.size)
-  claim @open_readers == @cursors.count(place => place is not none)
+  claim @caught_up == cursors_at(@cursors.all, @marks, @recycled + @held.size)
+  claim @open_readers == @cursors.all.count(place => place is not none)
   claim @marks.next_id() == @stream.marks.size
   // No mark waits for a reader that has yet to be added.
   claim every mark in @stream.marks {
@@ -50,13 +51,13 @@ pub type Spill {
   }
   claim every method except [readers_in] { @owner == old @owner }
 
-spec fn cursors_at(cursors: [Cursor?], marks: Marks, index: Int) -> Int {
-  cursors.count(place => place is some(cursor) and cursor.index == index) + marks.count_in(index)
+spec fn cursors_at(places: [Cursor?], marks: Marks, index: Int) -> Int {
+  places.count(place => place is some(cursor) and cursor.index == index) + marks.count_in(index)
 }
 
 // Whether the oldest block that's held, if any, has an open reader or a mark in it.
 spec fn Spill.is_trimmed(self) -> Bool {
-  @held.size == 0 or cursors_at(@cursors, @marks, @recycled) > 0
+  @held.size == 0 or cursors_at(@cursors.all, @marks, @recycled) > 0
 }
 
 // Whether the file is stored on this device, and keeps no block that it could have given back.
@@ -130,7 +131,7 @@ spec fn Spill.is_laid_out(self, block_size: Int) -> Bool {
       0 < @held[i].size == min(block_size, size - (@recycled + i) * block_size)
     })
     and every reader in 0..@cursors.size {
-      if @cursors[reader] is some(cursor) {
+      if @cursors.all[reader] is some(cursor) {
         start = cursor.index * block_size
         if @is_finished and cursor.index == @recycled + @held.size {
           cursor.offset == 0 and @stream.positions[reader] == size
@@ -148,7 +149,7 @@ spec fn Spill.is_laid_out(self, block_size: Int) -> Bool {
 // Whether a reader has had every byte that the block it's in will ever hold.
 spec fn Spill.is_done_with_block(self, reader: Int, block_size: Int) -> Bool {
   0 <= reader < @cursors.size
-    and @cursors[reader] is some(cursor)
+    and @cursors.all[reader] is some(cursor)
     and 0 <= cursor.index - @recycled < @held.size
     and cursor.offset == @held[cursor.index - @recycled].size
     and (cursor.offset == block_size or @is_finished)
@@ -188,7 +189,7 @@ pub fn Spill.new(readers: Size, owner: Owner) -> Spill {
   claim every device: Device { result.is_on(device) }
 
   Spill {
-    cursors: List.filled(readers, some(Cursor { index: 0, offset: 0 })),
+    cursors: Cursors.new(readers),
     open_readers: readers,
     caught_up: readers,
     owner: proof_only(owner),
@@ -225,6 +226,13 @@ pub spec fn Spill.holds_block(self, index: Int) -> Bool {
 pub proof fn Spill.holds_just_what_it_needs(self, index: Int, device: Device) {
   require @is_on(device)
   claim @holds_block(index) == @stream.needs_block(index, device.block_size)
+
+  if @holds_block(index) and @marks.count_in(@recycled) == 0 {
+    prove @recycled * device.block_size <= index * device.block_size < @stream.bytes.size
+    prove any reader in 0..@cursors.size {
+      @stream.has_yet_to_pass(@stream.positions[reader], (index + 1) * device.block_size)
+    }
+  }
 
   if @holds_block(index) and @marks.count_in(@recycled) > 0 {
     (reader, mark) = @marks.one_in(@recycled)
@@ -263,9 +271,7 @@ pub proof fn Spill.stays_on(self, owner: Owner, device: Device, before: Device) 
 
 pub fn Spill.blocks_held(self) -> Size { @held.size }
 
-pub fn Spill.is_open(self, reader: Size) -> Bool {
-  reader < @cursors.size and @cursors[reader] is not none
-}
+pub fn Spill.is_open(self, reader: Size) -> Bool { @cursors.get(reader) is not none }
 
 // Whether nobody can write to the file or read it any more.
 pub fn Spill.is_spent(self) -> Bool { @is_finished and @open_readers == 0 }
@@ -356,11 +362,14 @@ pub fn Spill.finish(edit self, edit device: Device) {
   @is_finished = true
   @stream = proof_only(@stream.finished())
   if @marks.is_used() { @pass_marks_at_end(edit device) }
-  for reader in 0..@cursors.size {
+  readers = @cursors.readers()
+  for at, reader in readers {
     invariant @is_laid_out(device.block_size) and @is_trimmed()
-    invariant every done in 0..reader { not @is_done_with_block(done, device.block_size) }
+    invariant every other in 0..@cursors.size {
+      if @is_done_with_block(other, device.block_size) { readers[at..].has(other) }
+    }
 
-    cursor = @cursors[reader] else continue
+    cursor = @cursors.get(reader) else continue
     if @held.get(cursor.index - @recycled)?.size == cursor.offset {
       @pass_block(edit device, reader)
     }
@@ -380,40 +389,46 @@ pub fn Spill.add_reader(edit self, device: ProofOnly<Device>) -> Size? {
   proof @holds_just_what_it_needs(0, device)
   if @recycled > 0 or @has_unstored_bytes { return none }
 
-  // A closed reader's number isn't used again, so its handle can't reach the new one.
-  number = @cursors.size
+  number = @cursors.add()
   @stream = proof_only(@stream.with_new_reader())
-  @cursors.push(Cursor { index: 0, offset: 0 })
   @open_readers = counter.next(@open_readers)
   @readers_in(0) = counter.next(@readers_in(0))
   number
 }
 
-// Fills as much of the buffer as it can with the reader's next bytes.
-pub fn Spill.read(edit self, edit device: Device, reader: Size, edit buffer: [u8]) -> Read {
-  require @is_open(reader)
+// Fills as much of the buffer as it can with the reader's next bytes. It returns none if the reader
+// is closed.
+pub fn Spill.read(edit self, edit device: Device, reader: Size, edit buffer: [u8]) -> Read? {
   proved require @is_on(device)
   claim @is_on(device) and device.changed_only(@owner, old device)
   claim @blocks_held() <= (old self).blocks_held()
   claim device.used - @blocks_held() == old device.used - (old self).blocks_held()
-  claim @stream == (old @stream).advanced(reader, result.count())
-  claim result.is_right(old @stream, reader, buffer, old buffer)
+  claim if (old @stream).position(reader) is not none {
+    result is some(found)
+      and found.is_right(old @stream, reader, buffer, old buffer)
+      and @stream == (old @stream).advanced(reader, found.count())
+  } else {
+    result is none and @stream == old @stream and buffer == old buffer
+  }
 
+  var cursor = try @cursors.get(reader)
   var done = 0
   loop {
-    invariant @is_open(reader) and @stream == (old @stream).advanced(reader, done)
+    invariant reader < @cursors.size and @cursors.all[reader] == cursor
+    invariant @stream == (old @stream).advanced(reader, done)
     invariant done == 0 or 0 < done < buffer.size
     invariant buffer[..done] == (old @stream).unread(reader)[..done]
     invariant buffer[done..] == (old buffer)[done..]
     invariant @is_on(device) and device.changed_only(@owner, old device)
 
-    edit cursor = @cursors[reader] else never
     Held { block, size, .. } = @held.get(cursor.index - @recycled) else break
     if cursor.offset == size { break }
 
+    prove cursor.offset < size
     count = min(size - cursor.offset, buffer.size - done)
     device.read(block, cursor.offset, edit buffer[done..done + count])
     cursor.offset += count
+    @cursors.set(reader, cursor)
 
     // This step shortens the search, which every importer's release repeats.
     proof marks_survive_read(@marks, @stream, device.block_size, reader, count)
@@ -424,6 +439,7 @@ pub fn Spill.read(edit self, edit device: Device, reader: Size, edit buffer: [u8
     }
 
     if done == buffer.size { return :bytes(done) }
+    cursor = @cursors.get(reader) else never
   }
 
   if done > 0 { :bytes(done) } else if @is_finished { :end } else { :not_yet }
@@ -440,7 +456,7 @@ pub fn Spill.set_mark(edit self, reader: Size) -> MarkId {
   claim @blocks_held() == (old self).blocks_held()
   claim @stream == (old @stream).marked(reader) and result == old @stream.marks.size
 
-  cursor = @cursors[reader] else never
+  cursor = @cursors.get(reader) else never
   @stream = proof_only(@stream.marked(reader))
   @readers_in(cursor.index) = counter.next(@readers_in(cursor.index))
   @marks.add(reader, cursor)
@@ -459,8 +475,9 @@ pub fn Spill.return_to(edit self, edit device: Device, reader: Size, mark: MarkI
   to = @marks.get(reader, mark) else return false
   proof @marks.counts(reader, mark)
   @stream = proof_only(@stream.returned(reader, mark))
-  from = @cursors[reader] else never
-  @cursors[reader] = to
+  prove has_marks_of(@marks, @stream, device.block_size)
+  from = @cursors.get(reader) else never
+  @cursors.set(reader, to)
   @readers_in(from.index) -= 1
   @readers_in(to.index) = counter.next(@readers_in(to.index))
   @recycle_passed(edit device)
@@ -488,8 +505,7 @@ pub fn Spill.close(edit self, edit device: Device, reader: Size) {
   claim @stream == (old @stream).closed(reader) and @blocks_held() <= (old self).blocks_held()
   claim device.used - @blocks_held() == old device.used - (old self).blocks_held()
 
-  if reader >= @cursors.size { return }
-  cursor = @cursors[reader].take() else return
+  cursor = @cursors.remove(reader) else return
   @stream = proof_only(@stream.closed(reader))
   @open_readers -= 1
   @readers_in(cursor.index) -= 1
@@ -501,15 +517,17 @@ pub fn Spill.close(edit self, edit device: Device, reader: Size) {
         @held[i].block == (old @held)[i].block
           and @held[i].size == (old @held)[i].size
           and @held[i].readers
-            == cursors_at(@cursors, @marks, @recycled + i)
+            == cursors_at(@cursors.all, @marks, @recycled + i)
               + released[at..].count(left => left.index == @recycled + i)
       }
 
       invariant @caught_up
-        == cursors_at(@cursors, @marks, @recycled + @held.size)
+        == cursors_at(@cursors.all, @marks, @recycled + @held.size)
           + released[at..].count(left => left.index == @recycled + @held.size)
 
       prove (old @marks).count_in(marked.index) > @marks.count_in(marked.index)
+      prove @recycled <= marked.index <= @recycled + @held.size
+      prove released[at..].count(left => left.index == marked.index) > 0
       @readers_in(marked.index) -= 1
     }
   }
@@ -543,10 +561,9 @@ fn Spill.pass_block(edit self, edit device: Device, reader: Size) {
     }
   }
 
-  edit cursor = @cursors[reader] else never
-  index = cursor.index
-  cursor.index = counter.next(index)
-  cursor.offset = 0
+  Cursor { index, .. } = @cursors.get(reader) else never
+  prove @recycled <= index < @recycled + @held.size and @held[index - @recycled].readers > 0
+  @cursors.set(reader, Cursor { index: counter.next(index), offset: 0 })
   @readers_in(index) -= 1
   @readers_in(index + 1) = counter.next(@readers_in(index + 1))
   @recycle_passed(edit device)

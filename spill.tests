@@ -3,7 +3,8 @@ fn new_spill(readers: Size) -> Spill { Spill.new(readers, Owner { query: 0, file
 // Reads up to `size` bytes, which have to be there.
 fn Spill.next_text(edit self, edit device: Device, reader: Size, size: Size) -> Text {
   var buffer = List.filled(size, u8(0))
-  :bytes(count) = @read(edit device, reader, edit buffer) else panic("there was nothing to read")
+  some(:bytes(count)) =
+    @read(edit device, reader, edit buffer) else panic("there was nothing to read")
   buffer[..count].utf8_lossy()
 }
 

@@ -151,8 +151,6 @@ pub fn Workspace.read(
   claim device.used - @blocks_held == old device.used - old @blocks_held
 
   edit file = try @files.get(id)
-  if not file.is_open(reader) { return none }
-
   before = file.blocks_held()
   found = file.read(edit device, reader, edit buffer)
   @blocks_held -= before - file.blocks_held()

@@ -323,3 +323,30 @@ test "a busy run with added readers gives what the model gives" (
   var pair = Pair.new(size, count), rng = random.new(seed)
   pair.run([Step.start, :create(0, 1)] + List.filled_by(250, _ => adding_step(edit rng)))
 }
+
+// The bookkeeping is only rearranged once most of a crowd has gone, which those runs never see.
+test "the few readers that are left of a crowd give what the model gives" (
+  size: BlockSize,
+  seed: u32,
+) {
+  var pair = Pair.new(size, 12), rng = random.new(seed)
+  var steps: List<Step> = [:start, :create(0, 1), :write(0, 7)]
+  for _ in 0..2 {
+    steps += List.filled(24, Step.add_reader(0))
+    steps += List.filled_by(22, newer => Step.close(0, u8(newer)))
+  }
+
+  for _ in 0..100 {
+    reader = u8(24 * rng.below(2) + 21 + rng.below(4))
+    steps.push(match rng.below(20) {
+      0 => :finish(0)
+      1 => :close(0, reader)
+      2..=4 => :set_mark(0, reader)
+      5..=7 => :return_to(u8(rng.below(8)))
+      8..=11 => :release(u8(rng.below(8)))
+      else => :read(0, reader, rng.below(13))
+    })
+  }
+
+  pair.run(steps)
+}
