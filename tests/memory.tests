@@ -159,3 +159,21 @@ test "closed readers give back their memory in any order, even while others stay
     expect files.blocks_used() == 0
   })
 }
+
+test "queries that keep one file of many don't fill memory" {
+  tasks.isolated(limits, () => {
+    var files = FileSystem.new(4, 64)
+    kept = List.filled_by(50, _ => {
+      query = files.start_query()
+      batch = List.filled_by(1000, _ => files.create(query))
+      files.write(batch[999], "abcd")
+      for file in batch { files.finish(file) }
+      for file in batch[..999] { files.close(file.reader()) }
+      batch[999]
+    })
+
+    expect files.blocks_used() == 50
+    for file in kept { expect next(edit files, file.reader()) == "abcd" }
+    expect files.blocks_used() == 0
+  })
+}
