@@ -177,3 +177,51 @@ test "queries that keep one file of many don't fill memory" {
     expect files.blocks_used() == 0
   })
 }
+
+// Each way that a file comes to be forgotten.
+type Ending = closed_last | finished_last | no_readers | added_reader_closed_last
+
+test "forgotten files give back their memory in any order, even while others are kept" (
+  order: Order,
+  kept: FewKept,
+  ending: Ending,
+) {
+  tasks.isolated(tasks.Limits { memory: 768 << 10 }, () => {
+    var files = FileSystem.new(4, 3 * owners + 1), open = List<Reader>()
+    for _ in 0..owners {
+      query = files.start_query()
+      batch = List.filled_by(batch_size, _ => files.create(query, Int(ending != :no_readers)))
+      positions = order.positions()
+      for at in positions.last_items(kept) {
+        open.push(files.add_reader(batch[at]))
+        files.write(batch[at], "abcd")
+      }
+
+      for at in positions[..batch_size - kept] { forget(edit files, batch[at], ending) }
+    }
+
+    expect files.blocks_used() == owners * kept
+    for reader in open { expect next(edit files, reader) == "abcd" }
+  })
+}
+
+fn forget(edit files: FileSystem, file: File, ending: Ending) {
+  files.write(file, "row")
+  match ending {
+    :closed_last => {
+      files.finish(file)
+      files.close(file.reader())
+    }
+    :finished_last => {
+      files.close(file.reader())
+      files.finish(file)
+    }
+    :no_readers => files.finish(file)
+    :added_reader_closed_last => {
+      added = files.add_reader(file)
+      files.finish(file)
+      files.close(file.reader())
+      files.close(added)
+    }
+  }
+}
