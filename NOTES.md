@@ -29,6 +29,8 @@ None.
 17. Adding a reader fails with `:start_gone` once the file's first bytes have gone, and for a forgotten
     file, even an empty one.
 18. Memory doesn't grow with the added readers already closed, in whatever order they close.
+19. A running query's memory shrinks as its files are forgotten, even while it keeps a few.
+20. The handle of a forgotten file, or of one of its readers or marks, never reaches a newer one.
 
 ## Other rules
 - Of the queries that tie for the most blocks, the one that started last is canceled.

@@ -7,8 +7,8 @@ pub type Positive = Size where it >= 1
 // A block's number on the device.
 pub type Block = Size
 
-// A file, as its query's number and the number of its own id.
-pub data Owner { query: Size, file: u64 }
+// A file, as its query's number and its own.
+pub data Owner { query: Size, file: Int }
 
 // What a block was allocated for: the block with this index, counting from the start of this file.
 // A block has one label, so no two files can both show that it's theirs. Only proofs read it.

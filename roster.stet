@@ -25,6 +25,15 @@ pub type Roster<T: Owned> {
 
 pub spec fn Roster.has(self, number: Number) -> Bool { @get(number) is not none }
 
+// Adds up an amount for each value that's left.
+pub spec fn Roster.sum(self, amount: fn(T) -> Int) -> Int {
+  range_list(0, @next_number()).sum(number => @amount_at(number, amount))
+}
+
+pub spec fn Roster.amount_at(self, number: Int, amount: fn(T) -> Int) -> Int {
+  if 0 <= number < @next_number() and @get(number) is some(value) { amount(value) } else { 0 }
+}
+
 // Whether every value but one is as it was in `before`.
 pub spec fn Roster.changed_only(self, number: Number, before: Roster<T>) -> Bool {
   every other: Number { other == number or identical(@get(other), before.get(other)) }
@@ -119,4 +128,42 @@ fn Roster.sweep(edit self) {
 
   @first_recent = counter.next(@first_recent, count)
   @recent_left = 0
+}
+
+// A change to one value changes a sum by just that value's amount.
+pub proof fn Roster.sum_follows(self, number: Number, before: Roster<T>, amount: fn(T) -> Int) {
+  require @changed_only(number, before)
+  require @next_number() >= before.next_number()
+  claim @sum(amount) - @amount_at(number, amount)
+    == before.sum(amount) - before.amount_at(number, amount)
+
+  numbers = range_list(0, @next_number())
+  prove before.sum(amount) == numbers.sum(n => before.amount_at(n, amount))
+  if number < @next_number() {
+    sum_differs_at(numbers, number, n => @amount_at(n, amount), n => before.amount_at(n, amount))
+  }
+}
+
+// A sum can leave out the numbers that have no value, and take the others in any order.
+pub proof fn Roster.sum_by_numbers(self, numbers: [Number], amount: fn(T) -> Int) {
+  require @is_listed_by(numbers)
+  claim @sum(amount) == numbers.sum(number => @amount_at(number, amount))
+
+  sum_in_range(numbers, @next_number(), n => @amount_at(n, amount))
+}
+
+proof fn sum_in_range(numbers: [Int], end: Int, f: fn(Int) -> Int) {
+  require are_distinct(numbers) and every n in numbers { 0 <= n < end }
+  claim numbers.sum(f) == range_list(0, end).sum(n => if numbers.has(n) { f(n) } else { 0 })
+
+  if numbers.last() is some(last) {
+    rest = numbers[..numbers.size - 1]
+    sum_in_range(rest, end, f)
+    sum_differs_at(
+      range_list(0, end),
+      last,
+      n => if numbers.has(n) { f(n) } else { 0 },
+      n => if rest.has(n) { f(n) } else { 0 },
+    )
+  }
 }

@@ -159,16 +159,7 @@ pub fn FileSystem.end_query(edit self, query: Query) {
   claim never panics
   claim @status(query) == :ended and @dropped_only(query, old self)
 
-  spec queries = @queries
-  entry = @queries.remove(query.id) else return
-  spec (before, at) = (queries.values, queries.position_of(query.id))
-
-  // IdMap doesn't claim what becomes of its values, and an importer's release needs these steps.
-  prove identical(@queries.values, before.swap_removed(at)) by {
-    prove every i in 0..@queries.values.size { i == at or identical(@queries.values[i], before[i]) }
-    prove at == @queries.values.size or identical(@queries.values[at], before[before.size - 1])
-  }
-
+  entry = remove_entry(edit @queries, query.id) else return
   entry.workspace.discard(edit @device)
 }
 
@@ -464,6 +455,15 @@ fn workspace_of(queries: IdMap<Entry>, query: Query) -> edit Workspace fails Err
   }
 }
 
+fn remove_entry(edit queries: IdMap<Entry>, id: Id<Entry>) -> Entry? {
+  // IdMap doesn't claim what becomes of its values, and an importer's release needs that.
+  claim if (old queries).has(id) {
+    identical(queries.values, (old queries).values.swap_removed((old queries).position_of(id)))
+  }
+
+  queries.remove(id)
+}
+
 // Returns the query that holds the most blocks. Of several, it's the one that started last.
 fn FileSystem.largest_query(self) -> Query {
   require @queries.size() > 0
@@ -481,6 +481,9 @@ fn FileSystem.stop(edit self, query: Query, status: Status) {
       not @owns(other) or @blocks_held(other) <= @blocks_held(query)
     }
   }
+
+  claim @queries.values.count(entry => entry.status == :running)
+    < (old @queries).values.count(entry => entry.status == :running)
 
   edit entry = @queries.at(query.id)
   entry.status = status

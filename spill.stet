@@ -535,10 +535,10 @@ pub fn Spill.close(edit self, edit device: Device, reader: Size) {
   @recycle_passed(edit device)
 }
 
-// Gives every block back, whoever has yet to read it.
-pub fn Spill.discard(take self, edit device: Device) {
+// Gives every block back, whoever has yet to read it. The caller then drops the file.
+pub fn Spill.discard(self, edit device: Device) {
   proved require @is_on(device)
-  claim device.used == old device.used - (old self).blocks_held()
+  claim device.used == old device.used - @blocks_held()
   claim device.changed_only(@owner, old device)
 
   for at, held in @held {

@@ -1,24 +1,27 @@
 // The files that one query owns, and how many blocks they hold between them.
 //
 // A file is forgotten once it's finished and all of its readers have closed, so an id that finds
-// nothing stands for such a file.
+// nothing stands for such a file. No id is used twice.
 
-import idmap { Id, IdMap }
 import ./device { Block, Device, Owner }
 import ./marks { MarkId }
+import ./roster { Roster }
 import ./spill { Read, Spill }
 import ./stream { Stream }
 
-pub type FileId = Id<Spill>
+pub type FileId = roster.Number
+
+// They're boxed, so that the gap that a forgotten file leaves is small.
+type Files = Roster<Box<Spill>>
 
 pub type Workspace {
-  files: IdMap<Spill> = IdMap.new(),
+  files: Files = Roster.new(),
   pub readonly blocks_held: Size = 0,
   pub readonly query: Size,  // Queries are numbered in the order that they start.
 }
-  claim @blocks_held == @files.values.sum(file => file.blocks_held())
+  claim @blocks_held == blocks_in(@files)
   claim every id: FileId {
-    if @files.get(id) is some(file) { file.owner == Owner { query: @query, file: id.number() } }
+    if @files.get(id) is some(file) { file.owner == Owner { query: @query, file: id } }
   }
   claim every method { @query == old @query }
 
@@ -66,7 +69,10 @@ pub fn Workspace.create(edit self, readers: Size) -> FileId {
   claim (old self).stream(result) is none and @stream(result) == Stream.empty(readers)
   claim @changed_only(result, old self)
 
-  @files.add_by(id => Spill.new(readers, Owner { query: @query, file: id.number() }))
+  id = @files.next_number()
+  @files.add(Box.of(Spill.new(readers, Owner { query: @query, file: id })))
+  proof total_follows(@files, id, old @files)
+  id
 }
 
 // Returns how many of the bytes the device had room for, or none if the file is finished.
@@ -97,6 +103,7 @@ pub fn Workspace.append(edit self, edit device: Device, id: FileId, bytes: [u8])
 
   before = file.blocks_held()
   count = file.append(edit device, bytes)
+  proof total_follows(@files, id, old @files)
   @blocks_held += file.blocks_held() - before
   count
 }
@@ -111,9 +118,11 @@ pub fn Workspace.finish(edit self, edit device: Device, id: FileId) {
   edit file = @files.get(id) else return
   before = file.blocks_held()
   file.finish(edit device)
+  proof total_follows(@files, id, old @files)
   @blocks_held -= before - file.blocks_held()
   proof file.agrees_with_stream(device)
-  if file.is_spent() { forget(edit @files, id) }
+  if file.is_spent() { _ = @files.remove(id) }
+  proof total_follows(@files, id, old @files)
 }
 
 // Returns the new reader's number, or none if the file's first byte has gone.
@@ -127,7 +136,9 @@ pub fn Workspace.add_reader(edit self, device: ProofOnly<Device>, id: FileId) ->
   }
 
   edit file = try @files.get(id)
-  file.add_reader(device)
+  number = file.add_reader(device)
+  proof total_follows(@files, id, old @files)
+  number
 }
 
 // Returns none if the reader is closed.
@@ -153,6 +164,7 @@ pub fn Workspace.read(
   edit file = try @files.get(id)
   before = file.blocks_held()
   found = file.read(edit device, reader, edit buffer)
+  proof total_follows(@files, id, old @files)
   @blocks_held -= before - file.blocks_held()
   found
 }
@@ -175,7 +187,9 @@ pub fn Workspace.set_mark(
   edit file = try @files.get(id)
   if not file.is_open(reader) { return none }
 
-  file.set_mark(reader)
+  mark = file.set_mark(reader)
+  proof total_follows(@files, id, old @files)
+  mark
 }
 
 // Returns whether the mark was still there, or none if the reader is closed.
@@ -203,6 +217,7 @@ pub fn Workspace.return_to(
 
   before = file.blocks_held()
   has_returned = file.return_to(edit device, reader, mark)
+  proof total_follows(@files, id, old @files)
   @blocks_held -= before - file.blocks_held()
   has_returned
 }
@@ -218,6 +233,7 @@ pub fn Workspace.release(edit self, edit device: Device, id: FileId, reader: Siz
   edit file = @files.get(id) else return
   before = file.blocks_held()
   file.release(edit device, reader, mark)
+  proof total_follows(@files, id, old @files)
   @blocks_held -= before - file.blocks_held()
 }
 
@@ -232,9 +248,11 @@ pub fn Workspace.close(edit self, edit device: Device, id: FileId, reader: Size)
   edit file = @files.get(id) else return
   before = file.blocks_held()
   file.close(edit device, reader)
+  proof total_follows(@files, id, old @files)
   @blocks_held -= before - file.blocks_held()
   proof file.agrees_with_stream(device)
-  if file.is_spent() { forget(edit @files, id) }
+  if file.is_spent() { _ = @files.remove(id) }
+  proof total_follows(@files, id, old @files)
 }
 
 // Gives back every block of every file.
@@ -243,43 +261,32 @@ pub fn Workspace.discard(take self, edit device: Device) {
   claim spared_others(@query, device, old device)
   claim device.used == old device.used - old @blocks_held
 
-  proof @by_position(device)
-  for at, file in @files.values {
-    invariant device.used == old device.used - @files.values[..at].sum(done => done.blocks_held())
-    invariant every i in at..@files.values.size { @files.values[i].is_on(device) }
+  ids = @files.numbers()
+  proof @files.sum_by_numbers(ids, file => file.blocks_held())
+  for at, id in ids {
+    invariant device.used == old device.used - ids[..at].sum(done => blocks_of(@files, done))
+    invariant every i in at..ids.size { @files.get(ids[i]) is some(left) and left.is_on(device) }
 
+    file = @files.get(id) else never
     file.discard(edit device)
   }
 }
 
-fn forget(edit files: IdMap<Spill>, id: FileId) {
-  proved require files.has(id)
-  claim files.values.sum(file => file.blocks_held())
-    == (old files).values.sum(file => file.blocks_held()) - (old files).at(id).blocks_held()
+spec fn blocks_in(files: Files) -> Int {
+  opaque
 
-  spec (before, at) = (files.values, files.position_of(id))
-  _ = files.remove(id)
-
-  // IdMap doesn't claim what becomes of its values, and an importer's release needs these steps.
-  prove identical(files.values, before.swap_removed(at)) by {
-    prove every i in 0..files.values.size { i == at or identical(files.values[i], before[i]) }
-    prove at == files.values.size or identical(files.values[at], before[before.size - 1])
-  }
+  files.sum(file => file.blocks_held())
 }
 
-// What's known of the files by their ids is also known by their positions.
-proof fn Workspace.by_position(self, device: Device) {
-  require @is_on(device)
-  claim every i in 0..@files.values.size {
-    @files.values[i].is_on(device)
-      and @files.values[i].owner == Owner { query: @query, file: @files.id_at(i).number() }
-  } by {
-    prove identical(@files.get(@files.id_at(i)), some(@files.values[i]))
-  }
+spec fn blocks_of(files: Files, id: Int) -> Int { files.amount_at(id, file => file.blocks_held()) }
 
-  claim every j in 0..@files.values.size {
-    every i in 0..j { @files.id_at(i).number() != @files.id_at(j).number() }
-  }
+// A change to one file changes the total by just that file's blocks.
+proof fn total_follows(files: Files, id: FileId, before: Files) {
+  require files.changed_only(id, before) and files.next_number() >= before.next_number()
+  claim blocks_in(files) - blocks_of(files, id) == blocks_in(before) - blocks_of(before, id)
+  claim blocks_in(files) >= 0
+
+  files.sum_follows(id, before, file => file.blocks_held())
 }
 
 // A change to one query's blocks leaves every other query's files stored as they were.
@@ -295,6 +302,11 @@ pub proof fn Workspace.holds_just_what_it_needs(self, id: FileId, index: Int, de
   require @is_on(device)
   claim @holds_block(id, index)
     == (@stream(id) is some(stream) and stream.needs_block(index, device.block_size))
+  claim if @holds_block(id, index) { @blocks_held > 0 }
+
+  prove blocks_of(@files, id) <= blocks_in(@files) by {
+    prove id >= @files.next_number() or range_list(0, @files.next_number())[id] == id
+  }
 
   if @files.get(id) is some(file) { file.holds_just_what_it_needs(index, device) }
 }

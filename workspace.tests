@@ -24,7 +24,7 @@ test "a file is forgotten once it's finished and closed, in either order" {
     workspace.finish(edit device, file)
   }
 
-  expect workspace.files.size() == 0
+  expect workspace.files.numbers().is_empty()
 
   // Its id doesn't reach the file that takes its place.
   expect workspace.append(edit device, workspace.create(1), "new") == 3

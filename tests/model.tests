@@ -350,3 +350,28 @@ test "the few readers that are left of a crowd give what the model gives" (
 
   pair.run(steps)
 }
+
+test "the few files that are left of a crowd give what the model gives" (
+  size: BlockSize,
+  seed: u32,
+) {
+  var pair = Pair.new(size, 12), rng = random.new(seed)
+  var steps: List<Step> = [:start]
+  for _ in 0..2 {
+    steps += List.filled(24, Step.create(0, 1))
+    for newer in 0..22 { steps += [Step.finish(u8(newer)), :close(u8(newer), 0)] }
+  }
+
+  for _ in 0..100 {
+    (file, reader) = (u8(24 * rng.below(2) + 21 + rng.below(3)), u8(rng.below(3)))
+    steps.push(match rng.below(20) {
+      0 => :finish(file)
+      1 => :close(file, reader)
+      2 => :add_reader(file)
+      3..=8 => :write(file, rng.below(7))
+      else => :read(file, reader, rng.below(13))
+    })
+  }
+
+  pair.run(steps)
+}
