@@ -154,9 +154,8 @@ hash tables that grow and shrink. Setting a million marks, returning to each and
 ## What's proved
 
 These hold for any device and any sequence of calls, with one gap. It's only tested that the handle of
-an ended query or a *forgotten* file (one that's finished and has no open reader) never reaches a newer
-one. The rules rely on that if you go on using such a handle, as when you end a query twice, or close a
-finished file's last reader twice.
+an ended query never reaches a newer one. The rules rely on that if you go on using such a handle, or
+those of its files, as when you end a query twice.
 
 - **The bytes.** While a reader is open and its query is running, its reads succeed and give exactly
   the bytes written, in order, whatever is done to other files and queries. A read gives as many as
@@ -172,6 +171,9 @@ finished file's last reader twice.
   first. The call moves no other reader or mark, and leaves the number of blocks in use as it was. If it
   fails, it gives the reason listed under Calls, and changes nothing. No two readers of a file share a
   handle, and a closed one stays closed.
+- **Forgotten files.** A file is *forgotten* once it's finished and has no open reader. While its query
+  runs, no call brings it back or gives its handle to a new file. So its readers and marks reach
+  nothing newer either.
 - **Whose blocks.** No two files ever share a block. The number in use is always the total that the
   files hold.
 - **When a block is free.** Between calls, a running query's file holds a block exactly if an open
@@ -211,7 +213,7 @@ that have been set in a file, a file's open readers, or the readers and marks th
 
 - Who loses a tie, and that `peak_blocks_used` returns the device's peak, against a plain model with
   generated calls. That model also checks the bytes, marks, added readers, blocks and cancels again.
-- That the handle of an ended query or a forgotten file never reaches a newer one.
+- That the handle of an ended query never reaches a newer one.
 - A merge's peak space, and the demo's sort.
 - That a file's bookkeeping gives back its memory as its blocks are freed and its marks released.
 - That `add_reader` and the calls on marks stay fast with a million marks, readers or blocks, which

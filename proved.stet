@@ -204,6 +204,36 @@ pub fn closed_reader_stays_closed(edit files: FileSystem, closed: Reader, call: 
   true
 }
 
+// No call brings a forgotten file back or gives its handle to a new one, for as long as its query
+// runs. So this too holds for any number of calls, and covers the file's readers and marks.
+pub fn forgotten_file_stays_forgotten(edit files: FileSystem, gone: File, call: Call) -> Bool {
+  require files.owns(gone.query) and files.status(gone.query) == :running
+  proved require files.has_made(gone) and files.stream(gone) is none
+  claim if succeeds { result }
+  claim files.stream(gone) is none
+  claim if files.status(gone.query) == :running { files.has_made(gone) }
+
+  match call {
+    :start_query => _ = files.start_query()
+    :cancel(query) => files.cancel(query)
+    :end_query(query) => files.end_query(query)
+    :create(query, readers) => return not files.create(query, readers).is_same(gone)
+    :add_reader(file) => _ = files.add_reader(file)
+    :write(file, bytes) => files.write(file, bytes)
+    :finish(file) => files.finish(file)
+    :read(reader, size) => {
+      var buffer = List.filled(size, u8(0))
+      _ = files.read(reader, edit buffer)
+    }
+    :close(reader) => files.close(reader)
+    :set_mark(reader) => _ = files.set_mark(reader)
+    :return_to(mark) => files.return_to(mark)
+    :release(mark) => files.release(mark)
+  }
+
+  true
+}
+
 fn is_reader_of(reader: Reader, file: File, number: Size) -> Bool {
   reader.file.is_same(file) and reader.number == number
 }

@@ -176,6 +176,8 @@ pub fn FileSystem.create(edit self, query: Query, readers: Size = 1) -> File fai
   claim if succeeds {
     result.query == query
       and result.readers == readers
+      and not (old self).has_made(result)
+      and @has_made(result)
       and (old self).stream(result) is none
       and @stream(result) == Stream.empty(readers)
       and @changed_only_file(result, old self)
@@ -497,15 +499,22 @@ internal spec fn FileSystem.stream(self, file: File) -> Stream? {
   if entry.status == :running { entry.workspace.stream(file.id) } else { none }
 }
 
+// Whether a running query has had this file, even if it has been forgotten since.
+internal spec fn FileSystem.has_made(self, file: File) -> Bool {
+  @queries.get(file.query.id) is some(entry) and entry.workspace.has_made(file.id)
+}
+
 spec fn FileSystem.holds_block(self, file: File, index: Int) -> Bool {
   @queries.get(file.query.id) is some(entry) and entry.workspace.holds_block(file.id, index)
 }
 
-// Whether every other file has the stream that it had in `before`, unless its query has stopped.
+// Whether every other file has the stream that it had in `before`, and every handle that had been
+// given out is still taken, unless its query has stopped.
 spec fn FileSystem.changed_only_file(self, file: File, before: FileSystem) -> Bool {
   every other: File {
     if @owns(other.query) and @status(other.query) == :running {
-      other.is_same(file) or @stream(other) == before.stream(other)
+      (other.is_same(file) or @stream(other) == before.stream(other))
+        and (@has_made(other) or not before.has_made(other))
     }
   }
 }

@@ -24,11 +24,15 @@ pub type Workspace {
     if @files.get(id) is some(file) { file.owner == Owner { query: @query, file: id } }
   }
   claim every method { @query == old @query }
+  claim every method { @files.next_number() >= (old @files).next_number() }
 
 // The stream of a file that hasn't been forgotten.
 pub spec fn Workspace.stream(self, id: FileId) -> Stream? {
   if @files.get(id) is some(file) { file.stream } else { none }
 }
+
+// Whether `create` has returned this id, even if the file has been forgotten since.
+pub spec fn Workspace.has_made(self, id: FileId) -> Bool { id < @files.next_number() }
 
 pub spec fn Workspace.holds_block(self, id: FileId, index: Int) -> Bool {
   @files.get(id) is some(file) and file.holds_block(index)
@@ -67,6 +71,7 @@ pub fn Workspace.create(edit self, readers: Size) -> FileId {
   }
 
   claim (old self).stream(result) is none and @stream(result) == Stream.empty(readers)
+  claim not (old self).has_made(result) and @has_made(result)
   claim @changed_only(result, old self)
 
   id = @files.next_number()
