@@ -115,3 +115,21 @@ test "forgotten files' handles don't reach the files that are made next" {
 
   expect files.blocks_used() == 0
 }
+
+// A generated parameter makes Stet generate the answers of some ports too, and it favors small
+// ones.
+test "a file system doesn't give its bytes to another's reader in a generated test" (_any: u8) {
+  sim.allow_panics(1)
+  asks_b = each(false, true)
+  found = tasks.isolated(() => {
+    var (a, mine) = with_one_file("mine")
+    var (b, hers) = with_one_file("hers")
+    expect a.owns(mine.query) and b.owns(hers.query)
+    expect not a.owns(hers.query) and not b.owns(mine.query)
+    if asks_b { next(edit b, mine.reader()) } else { next(edit a, mine.reader()) }
+  }) catch tasks.StopReport(_) {
+    "(refused)"
+  }
+
+  expect found == if asks_b { "(refused)" } else { "mine" }
+}
