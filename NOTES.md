@@ -13,7 +13,8 @@ None.
 4. Canceling a query frees everything that it owns, and nothing of any other query's.
 5. A query is canceled for space only when no block is free, and it's the one holding the most.
 6. A canceled query's readers get a failure, and never what looks like the end of the file.
-7. A handle never reaches a query, a file or a mark of another file system.
+7. A handle never reaches anything of another file system, in an importer's tests too, unless the
+   program gives them identical fake randomness.
 8. A file's bookkeeping shrinks as its blocks are freed, even if its readers are never closed.
 9. A program that adds the package can be released.
 10. While its query runs, returning to an unreleased mark succeeds, whatever else has happened.

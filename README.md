@@ -202,6 +202,11 @@ A call panics if it's given another file system's handle, or if a file is asked 
 didn't declare. File systems know their handles by a random 63-bit id, so two could share one by
 chance. That each call makes this check is tested, and not proved.
 
+Your tests get different ids too, even with generated parameters. But **two file systems that you give
+identical fake randomness get the same id,** as when each is made under its own `FakeRandom.new()`. Each
+then takes the other's handles for its own, and may give the wrong bytes. To avoid that, leave `Random`
+alone, make them all under one fake, or give each fake its own seed, as in `FakeRandom { seed: 2 }`.
+
 `FileSystem.new` panics if the block size or count is less than 1, and `create` if the number of readers
 is negative. So check those first if they come from a setting.
 

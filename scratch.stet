@@ -9,6 +9,7 @@ pub module
 must only panic explicitly
 must terminate
 
+import clock
 import idmap { Id, IdMap }
 import ./counter
 import ./device { Device }
@@ -103,7 +104,8 @@ pub fn FileSystem.new(block_size: Positive, block_count: Positive) -> FileSystem
   claim result.block_size() == block_size and result.block_count() == block_count
   claim result.blocks_used() == 0
 
-  FileSystem { id: Random.below(Int.max_value()), device: Device.new(block_size, block_count) }
+  // `Random.below` wouldn't do, as it repeats its answers in a test with generated parameters.
+  FileSystem { id: clock.random_id(Int.max_value()), device: Device.new(block_size, block_count) }
 }
 
 pub fn FileSystem.block_size(self) -> Size { @device.block_size }

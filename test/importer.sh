@@ -70,6 +70,15 @@ fn main() {
 }
 END
 
+# The release runs this too.
+cat > src/main.tests <<'END'
+test "two file systems tell their handles apart in a generated test" (_any: u8) {
+  var a = FileSystem.new(4, 64), b = FileSystem.new(4, 64)
+  (mine, hers) = (a.start_query(), b.start_query())
+  expect a.owns(mine) and b.owns(hers) and not a.owns(hers) and not b.owns(mine)
+}
+END
+
 stet release
 test "$(out/main)" = "rows that didn't fit in memory
 1 in use

@@ -1,5 +1,6 @@
 // A handle is refused by every file system but its own, and a stale one reaches nothing newer.
 
+import clock { FakeRandom }
 import scratch { File, FileSystem, Mark }
 import sim
 import tasks
@@ -132,4 +133,23 @@ test "a file system doesn't give its bytes to another's reader in a generated te
   }
 
   expect found == if asks_b { "(refused)" } else { "mine" }
+}
+
+type Randomness = left_alone | one_fake | own_seeds
+
+test "only its own file system owns a query, with any randomness that README.md allows" (
+  seed: u32,
+) {
+  var systems = match each(Randomness.all) {
+    :left_alone => List.filled_by(20, _ => FileSystem.new(4, 8))
+    :one_fake => with Random = FakeRandom { seed } { List.filled_by(20, _ => FileSystem.new(4, 8)) }
+    :own_seeds => List.filled_by(20, n => {
+      with Random = FakeRandom { seed: seed + u64(n) } { FileSystem.new(4, 8) }
+    })
+  }
+
+  for maker in 0..systems.size {
+    query = systems[maker].start_query()
+    for at, files in systems { expect files.owns(query) == (at == maker) }
+  }
 }
