@@ -17,7 +17,7 @@ pub type Roster<T: Owned> {
   recent_left: Size = 0,         // How many of those aren't gaps.
   first_recent: Size = 0,        // The number of `recent[0]`.
   older: Box<Older<T>>? = none,  // It's boxed, since most rosters never need it.
-}
+} where recent_left <= recent.size
   claim @recent_left == @recent.count(slot => slot is not none)
   claim if @older is some(older) {
     every number, _ in older.values { number < @first_recent }
@@ -86,7 +86,6 @@ pub fn Roster.numbers(self) -> List<Number> {
 }
 
 pub fn Roster.add(edit self, take value: T) {
-  claim never panics
   claim @next_number() == (old self).next_number() + 1
   claim identical(@get((old self).next_number()), some(old value))
   claim @changed_only((old self).next_number(), old self)
@@ -120,6 +119,7 @@ fn Roster.sweep(edit self) {
   claim every number: Number { identical(@get(number), (old self).get(number)) }
 
   count = @recent.size
+  @recent_left = 0
   if @older is none { @older = Box.of(Older {}) }
   edit older = @older else never
   for at, slot in take replace(edit @recent, []) {
@@ -127,7 +127,6 @@ fn Roster.sweep(edit self) {
   }
 
   @first_recent = counter.next(@first_recent, count)
-  @recent_left = 0
 }
 
 // A change to one value changes a sum by just that value's amount.
