@@ -23,9 +23,11 @@ example() {
 
 example 1 > src/example.stet
 example 2 > src/join.stet
+example 3 > src/jobs.stet
 cat > src/main.stet <<'END'
 import local/scratch { FileSystem, Query }
 import ./example
+import ./jobs
 import ./join
 
 fn spill(edit files: FileSystem, query: Query) -> Bool {
@@ -61,6 +63,7 @@ fn give_up(edit files: FileSystem, query: Query) {
 fn main() {
   example.run()
   join.run()
+  jobs.run()
 
   var files = FileSystem.new(2, 4)
   query = files.start_query()
@@ -89,6 +92,14 @@ test "$(out/main)" = "rows that didn't fit in memory
 2cx
 4dz
 1 in use
+0 in use
+25 in use
+the job didn't finish
+0 in use
+25 in use
+the job didn't finish
+0 in use
+40 in use
 0 in use
 true
 2 of 4 by 2"
