@@ -117,7 +117,7 @@ mark at the first byte keeps the call possible, but holds the whole file until i
 | `release(mark)` | Gives up the mark, and leaves its reader where it is. It never fails, and does nothing if the mark has gone. |
 | `close(reader)` | Gives up the reader's marks and the rest of the file, so that no block is kept for this reader. |
 | `cancel(query)` | Drops the query's files, with their marks. |
-| `end_query(query)` | Drops the query's files and forgets it. Call it for every query, even a canceled one. |
+| `end_query(query)` | Drops the query's files and forgets it. Call it for every query, even if it was canceled or its job crashed. |
 | `status(query)`, `blocks_held(query)` | Say whether a query is running or why it isn't, and how much it holds. |
 | `owns(query)` | Says whether this file system started the query. For the other handles, pass `file.query`, `reader.file.query` or `mark.reader.file.query`. |
 | `blocks_used()`, `peak_blocks_used()`, `block_size()`, `block_count()` | Describe the device. |
@@ -131,6 +131,48 @@ that didn't make it is a panic, before anything is read or changed.
 A `FileSystem` has one owner. To share it between cores, make a `locked port` from it, as
 tests/sharing.tests does. A panic inside that port ends the whole program, even under
 `tasks.isolated`, so ask `owns` first if a handle might be another file system's.
+
+## If a job crashes
+
+**Nothing ends a query for you.** If a job starts one on a shared file system and then crashes, the
+handle is lost, and no call can end that query. It keeps its blocks, and a healthy query that holds
+more is canceled before it.
+
+So start and end the query outside the job, and pass it in:
+
+```stet
+import local/scratch { FileSystem, Query }
+import tasks
+
+locked port Spills = FileSystem { start_query, end_query, create, write, blocks_used }
+
+fn job(query: Query, size: Size, crashes: Bool) {
+  file = Spills.create(query, 1)
+  Spills.write(file, List.filled(size, u8(0)))
+  Console.print("{Spills.blocks_used()} in use")
+  if crashes { panic("the job has a bug") }
+}
+
+fn supervise(size: Size, crashes: Bool) {
+  query = Spills.start_query()
+
+  // This catches a crash and the job's own failures alike, so that neither skips `end_query`.
+  tasks.isolated(() => job(query, size, crashes)) catch _ {
+    Console.print("the job didn't finish")
+  }
+
+  Spills.end_query(query)
+  Console.print("{Spills.blocks_used()} in use")
+}
+
+fn main() {
+  with Spills = FileSystem.new(block_size: 4, block_count: 64) {
+    supervise(100, crashes: true)   // 25 in use, and then 0
+    supervise(100, crashes: true)   // 25 in use, and then 0
+    supervise(160, crashes: false)  // 40 in use, and then 0
+  }
+}
+```
 
 ## Space and time
 
@@ -224,5 +266,5 @@ that have been set in a file, a file's open readers, or the readers and marks th
 - That `add_reader` and the calls on marks stay fast with a million marks, readers or blocks, which
   test/large.stet times.
 - Sharing between cores.
-- That a program which adds the package can be released, and that both examples above run as shown,
+- That a program which adds the package can be released, and that the three examples above run as shown,
   by test/importer.sh.

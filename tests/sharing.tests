@@ -2,10 +2,13 @@
 
 import cores
 import scratch { FileSystem, Query, Reader }
+import sim
+import tasks
 
 locked port Spills = FileSystem {
   start_query,
   cancel,
+  end_query,
   create,
   add_reader,
   write,
@@ -109,5 +112,26 @@ test "cores that add readers at the same time each get their own" {
     Spills.finish(file)
     texts = cores.map([0, 1, 2], _ => read_twice(Spills.add_reader(file)))
     expect texts.all(text => text == "abcabcdefdefgg") and Spills.blocks_used() == 4
+  })
+}
+
+test "jobs that crash on other cores have their queries ended, and spare a healthy one" {
+  sim.allow_panics(2)
+  simulate(only: [], () => with Spills = FileSystem.new(2, 10) {
+    endings = cores.map([0, 1, 2], job => {
+      query = Spills.start_query()
+      ending = tasks.isolated(() => {
+        if job == 2 { return some(run_job(query, job, 8)) }
+        Spills.write(Spills.create(query, 1), "abcdef")
+        panic("the job has a bug")
+      }) catch tasks.StopReport(_) {
+        none
+      }
+
+      Spills.end_query(query)
+      ending
+    })
+
+    expect endings == [none, none, some(Ending.complete)] and Spills.blocks_used() == 0
   })
 }
