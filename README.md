@@ -110,7 +110,7 @@ mark at the first byte keeps the call possible, but holds the whole file until i
 | `create(query, readers = 1)` | Returns an empty `File`. Its readers are `file.reader(0)`, `file.reader(1)` and so on. |
 | `add_reader(file)` | Returns a new `Reader` at the file's first byte, if that's still there. Keep the handle, as `file.reader` gives only the declared ones. |
 | `write(file, bytes)` | Appends all the bytes. If no block is free, it cancels the query holding the most, which may be its own. |
-| `finish(file)` | Ends the file. |
+| `finish(file)` | Ends the file. Call it even for a file that you give up. |
 | `read(reader, edit buffer)` | Returns `:bytes(count)`, `:end`, or `:not_yet` if the reader has caught up with an unfinished file. It never waits. |
 | `set_mark(reader)` | Returns a new `Mark` for the byte where the reader stands, which may be the file's end. |
 | `return_to(mark)` | Moves `mark.reader` back or forward to that byte. The mark can be used again. |
@@ -121,6 +121,10 @@ mark at the first byte keeps the call possible, but holds the whole file until i
 | `status(query)`, `blocks_held(query)` | Say whether a query is running or why it isn't, and how much it holds. |
 | `owns(query)` | Says whether this file system started the query. For the other handles, pass `file.query`, `reader.file.query` or `mark.reader.file.query`. |
 | `blocks_used()`, `peak_blocks_used()`, `block_size()`, `block_count()` | Describe the device. |
+
+**A file's memory goes only once it's finished and its readers are all closed, or its query stops.** So
+to give up a file, both `finish` it and `close` its readers, in either order. Closing them frees its
+blocks, but an unfinished file can still be written, so it keeps a record of about 300 bytes.
 
 `create`, `add_reader`, `write`, `finish`, `read`, `set_mark` and `return_to` fail with `:canceled`,
 `:out_of_space` or `:query_ended` once their query has stopped. Otherwise `add_reader` can fail with

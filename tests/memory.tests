@@ -108,6 +108,21 @@ test "rescanning a file with added readers doesn't fill memory" {
   })
 }
 
+test "files that are given up and then finished don't fill memory" {
+  tasks.isolated(tiny_limits, () => {
+    var files = FileSystem.new(4, 64)
+    query = files.start_query()
+    for _ in 0..20_000 {
+      file = files.create(query)
+      files.write(file, "row")
+      expect files.blocks_used() == 1
+      files.close(file.reader())
+      expect files.blocks_used() == 0
+      files.finish(file)
+    }
+  })
+}
+
 // Each of many files or queries in turn gets a batch of things, and then gives up all but a few.
 const owners = 64
 const batch_size = 1024
