@@ -1,7 +1,7 @@
 // Runs the package at a real size, checks what comes back, and prints how long each load takes.
 
 import random
-import scratch { FileSystem }
+import scratch { FileSystem, Reader }
 import tasks
 import ../demo/sort
 
@@ -156,6 +156,73 @@ fn passing_readers(blocks: Size) {
   ensure(files.blocks_used() == blocks, "the declared reader keeps the file")
 }
 
+fn ensure_reads(edit files: FileSystem, reader: Reader, text: Str) {
+  var buffer = [u8(0); 16]
+  found = files.read(reader, edit buffer)
+  ensure(found == :bytes(text.size) and buffer.starts_with(text), "a reader gets what was written")
+}
+
+// Rescans a file with one added reader at a time, in less memory than a thousand would take.
+fn rescans(count: Size) {
+  tasks.isolated(tasks.Limits { memory: 16 << 10 }, () => {
+    var files = FileSystem.new(4, 64)
+    file = files.create(files.start_query())
+    files.write(file, "abcdefgh")
+    files.finish(file)
+    for _ in 0..count {
+      reader = files.add_reader(file)
+      ensure_reads(edit files, reader, "abcdefgh")
+      files.close(reader)
+    }
+
+    ensure_reads(edit files, file.reader(), "abcdefgh")
+    ensure(files.blocks_used() == 0, "the declared reader frees the file")
+  })
+}
+
+fn given_up_files(count: Size) {
+  tasks.isolated(tasks.Limits { memory: 16 << 10 }, () => {
+    var files = FileSystem.new(4, 64)
+    query = files.start_query()
+    for _ in 0..count {
+      file = files.create(query)
+      files.write(file, "row")
+      files.close(file.reader())
+      files.finish(file)
+    }
+  })
+}
+
+type Crowd = readers | files
+
+// Starts a query with 100,000 readers or files, and returns the one reader that it leaves open.
+fn Crowd.leave_one(self, edit files: FileSystem) -> Reader {
+  query = files.start_query()
+  made = List.filled_by(if self == :files { 100_000 } else { 1 }, _ => files.create(query))
+  last = made[made.size - 1]
+  files.write(last, "abcd")
+  for file in made { files.finish(file) }
+
+  var readers = made.map(file => file.reader())
+  if self == :readers {
+    for _ in 0..100_000 { readers.push(files.add_reader(last)) }
+  }
+
+  for reader in readers[..readers.size - 1] { files.close(reader) }
+  readers[readers.size - 1]
+}
+
+// Leaves one of each of fifty crowds, under a limit that's less than twice what one crowd takes.
+fn fifty_crowds(kind: Crowd, memory: Size) {
+  tasks.isolated(tasks.Limits { memory }, () => {
+    var files = FileSystem.new(4, 64)
+    left = List.filled_by(50, _ => kind.leave_one(edit files))
+    ensure(files.blocks_used() == 50, "each reader that's left keeps its block")
+    for reader in left { ensure_reads(edit files, reader, "abcd") }
+    ensure(files.blocks_used() == 0, "they free their blocks")
+  })
+}
+
 fn timed<E>(name: Str, load: fn() fails E) fails E {
   start = Clock.monotonic()
   load()
@@ -176,4 +243,8 @@ fn main() {
   timed("a million readers with a mark each", () => mark_every_reader(1_000_000))
   timed("a million added readers", () => added_readers(1_000_000))
   timed("a million readers added to a million blocks, and closed", () => passing_readers(1_000_000))
+  timed("ten million rescans", () => rescans(10_000_000))
+  timed("a million files that are given up", () => given_up_files(1_000_000))
+  timed("fifty files that keep one of 100,000 readers", () => fifty_crowds(:readers, 12 << 20))
+  timed("fifty queries that keep one of 100,000 files", () => fifty_crowds(:files, 40 << 20))
 }
