@@ -49,6 +49,8 @@ None.
 - A reader stays open at the end of its file, and gets `:end` each time. It keeps no block by then,
   apart from its marks', but a small record stays in memory until the file's readers are closed or
   its query stops.
+- A file system keeps about 90 bytes for each of the most queries that it has had at once, and reuses
+  that room for later ones.
 - Reading into an empty buffer returns `:bytes(0)` if there's something to read.
 - `finish`, `close`, `cancel` and `end_query` can be repeated. A canceled query keeps the reason that
   it was first canceled for.

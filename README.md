@@ -187,11 +187,16 @@ case, and need nearly twice their size.
 test/large.stet times the package. On one core, writing 1 GiB and reading it back took 0.15 s in
 64 KiB pieces (0.3 to 0.9 s if the device's memory was new), and about 2 s in 16-byte pieces, or 15 ns
 a call. Reads and writes don't slow down with more readers or files. `finish` looks at each of the
-file's marks and readers, even closed ones, `close` at that reader's marks, and running out of space at
-each query that hasn't been ended.
+file's marks, declared readers and open added ones, `close` at that reader's marks, and running out of
+space at each query that hasn't been ended.
 
 `add_reader` takes constant time on average. Adding a million readers to a small file and reading it
-with each took 0.04 s.
+with each took 0.06 s.
+
+Added readers give back their memory as they close, and files as they're forgotten, in any order and
+even while others stay. That takes constant time on average. Ten million rescans of a file, each with
+a new reader, took 0.7 s and under 16 KiB. Fifty running queries that each made 100,000 files and kept
+one took 32 MiB, where one such query took 27 MiB.
 
 Apart from the blocks that they free, the calls on marks take constant time on average, as they use
 hash tables that grow and shrink. Setting a million marks, returning to each and releasing them took
@@ -258,7 +263,8 @@ is negative. So check those first if they come from a setting.
 
 `stet add` reports one call of `panic`, in counter.stet. It's reached if a count passes 2^56: the
 queries started, the blocks that a reader has passed, the blocks that a file has recycled, the marks
-that have been set in a file, a file's open readers, or the readers and marks that are in one block.
+that have been set in a file, the readers that a file has had, the files that a query has made, or the
+readers and marks that are in one block.
 
 ## What's only tested
 
@@ -266,9 +272,11 @@ that have been set in a file, a file's open readers, or the readers and marks th
   generated calls. That model also checks the bytes, marks, added readers, blocks and cancels again.
 - That the handle of an ended query never reaches a newer one.
 - A merge's peak space, and the demo's sort.
-- That a file's bookkeeping gives back its memory as its blocks are freed and its marks released.
+- That the bookkeeping gives back its memory as blocks are freed, marks released, added readers closed
+  and files forgotten.
+- That file systems get different ids in a test, within the limit above.
 - That `add_reader` and the calls on marks stay fast with a million marks, readers or blocks, which
   test/large.stet times.
-- Sharing between cores.
+- Sharing between cores, and ending the queries of jobs that crash.
 - That a program which adds the package can be released, and that the three examples above run as shown,
   by test/importer.sh.
