@@ -7,7 +7,7 @@ the most blocks is canceled. All bookkeeping is in memory, and the device holds 
 
 Add it to a program with `stet add DIR local/scratch`, where DIR is this folder, and put
 `may use Random` below its line in package.stet. Each file system draws one random number, by which it
-knows its own handles. Your release proves the package's claims again, which takes about 50 s the
+knows its own handles. Your release proves the package's claims again, which takes a minute or two the
 first time.
 
 ```stet

@@ -4,7 +4,6 @@
 // The recent ones are in a list, where finding one takes no hashing. Once that's mostly gaps, those
 // still in it move to a map, and the list starts again.
 
-import hint
 import ./counter
 import ./shrinking { few_entries, remove_and_shrink }
 
@@ -62,9 +61,7 @@ pub fn Roster.get(self, number: Number) -> edit T? {
   value
 }
 
-// Keeping the hashing out of line leaves the callers of `get` small.
 fn Roster.get_older(self, number: Number) -> edit T? {
-  hint.no_inline()
   edit older = try @older
   older.values.get(number)
 }
