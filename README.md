@@ -278,5 +278,6 @@ readers and marks that are in one block.
 - That `add_reader` and the calls on marks stay fast with a million marks, readers or blocks, which
   test/large.stet times.
 - Sharing between cores, and ending the queries of jobs that crash.
-- That a program which adds the package can be released, and that the three examples above run as shown,
-  by test/importer.sh.
+- That the three examples above run as shown, by test/readme.sh.
+- That a program which adds the package can be released, by slow/importer.sh. It takes over a minute, so
+  `stet test --scripts` leaves it out. Run it from this folder after you change the code or a proof.
