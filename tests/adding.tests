@@ -1,7 +1,7 @@
 // Worked examples of added readers, with the blocks in use after each step.
 
 import scratch { FileSystem }
-import ./helpers { next, with_file }
+import ./helpers { next, with_finished_file }
 
 test "a reader that's added while the file is being written gets all of it" {
   var files = FileSystem.new(4, 8)
@@ -21,7 +21,7 @@ test "a reader that's added while the file is being written gets all of it" {
 }
 
 test "a reader can be added to a finished file that another has begun" {
-  var (files, file) = with_file("abcdefghij")
+  var (files, file) = with_finished_file("abcdefghij")
   expect files.blocks_used() == 3
   expect next(edit files, file.reader(), 3) == "abc" and files.blocks_used() == 3
   added = files.add_reader(file)
@@ -46,7 +46,7 @@ test "a file that declares no readers stores its bytes for an added one" {
 }
 
 test "added readers are separate, even from closed ones, and can set marks" {
-  var (files, file) = with_file("abcdefgh")
+  var (files, file) = with_finished_file("abcdefgh")
   (a, b) = (files.add_reader(file), files.add_reader(file))
   files.close(file.reader())
   files.close(a)
@@ -70,7 +70,7 @@ test "added readers are separate, even from closed ones, and can set marks" {
 }
 
 test "a closed reader's handle and its mark's don't reach the next reader" {
-  var (files, file) = with_file("abcdefgh", block_count: 64)
+  var (files, file) = with_finished_file("abcdefgh", block_count: 64)
   a = files.add_reader(file)
   m = files.set_mark(a)
   files.close(a)
@@ -93,7 +93,7 @@ test "a closed reader's handle and its mark's don't reach the next reader" {
 }
 
 test "adding a reader on a full device cancels nobody" {
-  var (files, file) = with_file("abcdefgh", block_count: 3)
+  var (files, file) = with_finished_file("abcdefgh", block_count: 3)
   other = files.create(files.start_query())
   files.write(other, "1234")
   added = files.add_reader(file)
@@ -107,7 +107,7 @@ test "adding a reader on a full device cancels nobody" {
 }
 
 test "a stopped query's reason is given, even if the start had gone too" {
-  var (files, file) = with_file("abcdefgh")
+  var (files, file) = with_finished_file("abcdefgh")
   _ = next(edit files, file.reader(), each(1, 8))
   files.cancel(file.query)
   expect files.add_reader(file) fails :canceled
@@ -116,7 +116,7 @@ test "a stopped query's reason is given, even if the start had gone too" {
 }
 
 test "no reader is added once the first block is recycled, and the others carry on" {
-  var (files, file) = with_file("abcdefgh")
+  var (files, file) = with_finished_file("abcdefgh")
   expect next(edit files, file.reader(), 4) == "abcd"
   expect files.add_reader(file) fails :start_gone
   expect files.blocks_used() == 1
@@ -125,7 +125,7 @@ test "no reader is added once the first block is recycled, and the others carry 
 }
 
 test "a mark in the first block keeps the start for a reader that's added later" {
-  var (files, file) = with_file("abcdefgh")
+  var (files, file) = with_finished_file("abcdefgh")
   expect next(edit files, file.reader(), 3) == "abc"
   mark = files.set_mark(file.reader())
   expect next(edit files, file.reader()) == "defgh"
@@ -146,7 +146,7 @@ test "no reader is added to a file that had bytes and no open reader" {
 }
 
 test "an empty file takes readers until it's forgotten, and never reaches the next file" {
-  var (files, file) = with_file("")
+  var (files, file) = with_finished_file("")
   added = files.add_reader(file)
   files.close(file.reader())
   expect next(edit files, added) == "(end)"

@@ -4,7 +4,7 @@ import clock { FakeRandom }
 import scratch { File, FileSystem, Mark }
 import sim
 import tasks
-import ./helpers { next }
+import ./helpers { next, with_unfinished_file }
 
 type Call =
   | status
@@ -20,14 +20,6 @@ type Call =
   | set_mark
   | return_to
   | release
-
-// Makes a file system whose only query has one file.
-fn with_one_file(text: Str) -> (FileSystem, File) {
-  var files = FileSystem.new(4, 8)
-  file = files.create(files.start_query())
-  files.write(file, text)
-  (files, file)
-}
 
 fn make(call: Call, edit files: FileSystem, file: File, mark: Mark) {
   var buffer = [u8(0); 4]
@@ -49,16 +41,16 @@ fn make(call: Call, edit files: FileSystem, file: File, mark: Mark) {
 }
 
 test "file systems that have had the same calls tell their handles apart" {
-  (first, mine) = with_one_file("same")
-  (second, theirs) = with_one_file("same")
+  (first, mine) = with_unfinished_file("same")
+  (second, theirs) = with_unfinished_file("same")
   expect first.owns(mine.query) and second.owns(theirs.reader().file.query)
   expect not first.owns(theirs.query) and not second.owns(mine.reader().file.query)
   expect mine != theirs and mine.query != theirs.query and mine.reader() != theirs.reader()
 }
 
 test "a caller can ask whose mark it has" {
-  var (first, mine) = with_one_file("same")
-  var (second, theirs) = with_one_file("same")
+  var (first, mine) = with_unfinished_file("same")
+  var (second, theirs) = with_unfinished_file("same")
   (my_mark, their_mark) = (first.set_mark(mine.reader()), second.set_mark(theirs.reader()))
   expect first.owns(my_mark.reader.file.query) and not first.owns(their_mark.reader.file.query)
   expect my_mark != their_mark
@@ -69,8 +61,8 @@ test "every call takes its own file system's handle, and panics at another's" {
   sim.allow_panics(1)
   var has_panicked = false
   tasks.isolated(() => {
-    var (files, mine) = with_one_file("mine")
-    var (other, theirs) = with_one_file("theirs")
+    var (files, mine) = with_unfinished_file("mine")
+    var (other, theirs) = with_unfinished_file("theirs")
     (my_mark, their_mark) = (files.set_mark(mine.reader()), other.set_mark(theirs.reader()))
     (file, mark) = if is_foreign { (theirs, their_mark) } else { (mine, my_mark) }
     make(call, edit files, file, mark)
@@ -123,8 +115,8 @@ test "a file system doesn't give its bytes to another's reader in a generated te
   sim.allow_panics(1)
   asks_b = each(false, true)
   found = tasks.isolated(() => {
-    var (a, mine) = with_one_file("mine")
-    var (b, hers) = with_one_file("hers")
+    var (a, mine) = with_unfinished_file("mine")
+    var (b, hers) = with_unfinished_file("hers")
     expect a.owns(mine.query) and b.owns(hers.query)
     expect not a.owns(hers.query) and not b.owns(mine.query)
     if asks_b { next(edit b, mine.reader()) } else { next(edit a, mine.reader()) }

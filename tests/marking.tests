@@ -2,10 +2,10 @@
 
 import random
 import scratch { FileSystem }
-import ./helpers { next, with_file }
+import ./helpers { next, with_finished_file }
 
 test "a reader goes back to its mark, even from the end" {
-  var (files, file) = with_file("abcdefghijkl")
+  var (files, file) = with_finished_file("abcdefghijkl")
   reader = file.reader()
   expect files.blocks_used() == 3
   expect next(edit files, reader, 5) == "abcde" and files.blocks_used() == 2
@@ -21,7 +21,7 @@ test "a reader goes back to its mark, even from the end" {
 }
 
 test "going forward to a mark frees the blocks on the way" {
-  var (files, file) = with_file("abcdefghijkl")
+  var (files, file) = with_finished_file("abcdefghijkl")
   early = files.set_mark(file.reader())
   expect next(edit files, file.reader(), 9) == "abcdefghi"
   late = files.set_mark(file.reader())
@@ -59,7 +59,7 @@ test "a mark at the end of an unfinished file gets whatever comes next" {
 }
 
 test "closing a reader releases its marks, and leaves the other reader alone" {
-  var (files, file) = with_file("abcdefgh", readers: 2)
+  var (files, file) = with_finished_file("abcdefgh", readers: 2)
   marks = [files.set_mark(file.reader(0)), files.set_mark(file.reader(0))]
   expect marks[0] != marks[1] and next(edit files, file.reader(0)) == "abcdefgh"
   expect next(edit files, file.reader(1), 4) == "abcd" and files.blocks_used() == 2
@@ -74,7 +74,7 @@ test "closing a reader releases its marks, and leaves the other reader alone" {
 }
 
 test "a released mark's handle doesn't reach a newer mark" {
-  var (files, file) = with_file("abcdefgh")
+  var (files, file) = with_finished_file("abcdefgh")
   released = files.set_mark(file.reader())
   expect next(edit files, file.reader(), 4) == "abcd"
   files.release(released)
@@ -90,7 +90,7 @@ test "a released mark's handle doesn't reach a newer mark" {
 }
 
 test "the blocks that a mark keeps count against its query" {
-  var (files, file) = with_file("abcdefghijkl", block_count: 5)
+  var (files, file) = with_finished_file("abcdefghijkl", block_count: 5)
   mark = files.set_mark(file.reader())
   expect next(edit files, file.reader()) == "abcdefghijkl" and files.blocks_used() == 3
   other = files.create(files.start_query())
@@ -107,7 +107,7 @@ test "the blocks that a mark keeps count against its query" {
 }
 
 test "a stopped query is reported before a closed reader, and that before a released mark" {
-  var (files, file) = with_file("abcd")
+  var (files, file) = with_finished_file("abcd")
   mark = files.set_mark(file.reader())
   files.release(mark)
   files.close(file.reader())

@@ -3,7 +3,7 @@
 import random
 import scratch { File, FileSystem, Reader }
 import tasks
-import ./helpers { next, with_file }
+import ./helpers { next, with_finished_file }
 
 // Blocks of one byte make the bookkeeping as large as it can be, for the least work.
 const block_count = 4096
@@ -93,7 +93,7 @@ const tiny_limits = tasks.Limits { memory: 16 << 10 }
 
 test "rescanning a file with added readers doesn't fill memory" {
   tasks.isolated(tiny_limits, () => {
-    var (files, file) = with_file("abcdefgh", block_count: 64)
+    var (files, file) = with_finished_file("abcdefgh", block_count: 64)
     var first: Reader? = none
     for _ in 0..20_000 {
       reader = files.add_reader(file)
