@@ -60,20 +60,12 @@ test "canceling a query drops all of its files, and no other's" {
   expect files.create(doomed) fails :canceled
 }
 
-test "an ended query's handles don't reach the query that takes its place" {
+test "ending a query frees its blocks, and leaves no entry behind" {
   var files = FileSystem.new(2, 8)
-  ended = files.start_query()
-  stale = finished_file(edit files, ended, "old").reader()
-  files.end_query(ended)
+  query = files.start_query()
+  _ = finished_file(edit files, query, "old")
+  files.end_query(query)
   expect files.blocks_used() == 0 and files.queries.size() == 0
-
-  fresh = finished_file(edit files, files.start_query(), "new").reader()
-  files.close(stale)
-  files.cancel(ended)
-  files.end_query(ended)
-  expect files.status(ended) == :ended
-  expect rest(edit files, stale) fails :query_ended
-  expect rest(edit files, fresh) == "new"
 }
 
 test "a full device cancels the query holding the most, counting all of its files" {

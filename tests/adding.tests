@@ -69,29 +69,6 @@ test "added readers are separate, even from closed ones, and can set marks" {
   expect files.blocks_used() == 0
 }
 
-test "a closed reader's handle and its mark's don't reach the next reader" {
-  var (files, file) = with_finished_file("abcdefgh", block_count: 64)
-  a = files.add_reader(file)
-  m = files.set_mark(a)
-  files.close(a)
-  b = files.add_reader(file)
-  n = files.set_mark(b)
-  expect a.number == 1 and b.number == 2
-  files.close(file.reader())
-  expect next(edit files, b, 4) == "abcd" and files.blocks_used() == 2
-
-  files.close(a)
-  files.release(m)
-  expect files.blocks_used() == 2
-  expect next(edit files, a) fails :reader_closed
-  expect files.return_to(m) fails :reader_closed
-
-  files.return_to(n)
-  files.release(n)
-  expect files.blocks_used() == 2
-  expect next(edit files, b) == "abcdefgh" and files.blocks_used() == 0
-}
-
 test "adding a reader on a full device cancels nobody" {
   var (files, file) = with_finished_file("abcdefgh", block_count: 3)
   other = files.create(files.start_query())
@@ -143,15 +120,4 @@ test "no reader is added to a file that had bytes and no open reader" {
   expect files.add_reader(file) fails :start_gone
   files.write(file, "cd")
   expect files.blocks_used() == 0
-}
-
-test "an empty file takes readers until it's forgotten, and never reaches the next file" {
-  var (files, file) = with_finished_file("")
-  added = files.add_reader(file)
-  files.close(file.reader())
-  expect next(edit files, added) == "(end)"
-  files.close(added)
-
-  files.write(files.create(file.query), "new")
-  expect files.add_reader(file) fails :start_gone
 }

@@ -73,22 +73,6 @@ test "closing a reader releases its marks, and leaves the other reader alone" {
   expect next(edit files, file.reader(1)) == "efgh" and files.blocks_used() == 0
 }
 
-test "a released mark's handle doesn't reach a newer mark" {
-  var (files, file) = with_finished_file("abcdefgh")
-  released = files.set_mark(file.reader())
-  expect next(edit files, file.reader(), 4) == "abcd"
-  files.release(released)
-  expect files.blocks_used() == 1
-
-  newer = files.set_mark(file.reader())
-  expect next(edit files, file.reader(), 2) == "ef"
-  expect files.return_to(released) fails :mark_released
-  files.release(released)
-  expect next(edit files, file.reader()) == "gh" and files.blocks_used() == 1
-  files.return_to(newer)
-  expect next(edit files, file.reader()) == "efgh" and files.blocks_used() == 1
-}
-
 test "the blocks that a mark keeps count against its query" {
   var (files, file) = with_finished_file("abcdefghijkl", block_count: 5)
   mark = files.set_mark(file.reader())

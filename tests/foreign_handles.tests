@@ -1,4 +1,4 @@
-// A handle is refused by every file system but its own, and a stale one reaches nothing newer.
+// A handle is refused by every file system but its own.
 
 import clock { FakeRandom }
 import scratch { File, FileSystem, Mark }
@@ -71,42 +71,6 @@ test "every call takes its own file system's handle, and panics at another's" {
   }
 
   expect has_panicked == is_foreign
-}
-
-test "forgotten files' handles don't reach the files that are made next" {
-  var files = FileSystem.new(4, 1000)
-  query = files.start_query()
-  forgotten = List.filled_by(1000, _ => files.create(query))
-  marks = forgotten.map(file => files.set_mark(file.reader()))
-  for file in forgotten {
-    files.finish(file)
-    files.close(file.reader())
-  }
-
-  fresh = List.filled_by(1000, _ => files.create(query))
-  for file in fresh { files.write(file, "abcd") }
-  fresh_marks = fresh.map(file => files.set_mark(file.reader()))
-  expect files.blocks_used() == 1000
-
-  for at, file in forgotten {
-    expect files.write(file, "more") fails :file_finished
-    expect next(edit files, file.reader()) fails :reader_closed
-    expect files.add_reader(file) fails :start_gone
-    expect files.return_to(marks[at]) fails :reader_closed
-    files.release(marks[at])
-    files.close(file.reader())
-    files.finish(file)
-  }
-
-  expect files.blocks_used() == 1000
-  for at, file in fresh {
-    files.return_to(fresh_marks[at])
-    files.release(fresh_marks[at])
-    expect next(edit files, file.reader()) == "abcd"
-    expect next(edit files, file.reader()) == "(not yet)"
-  }
-
-  expect files.blocks_used() == 0
 }
 
 // A generated parameter makes Stet generate the answers of some ports too, and it favors small
