@@ -1,4 +1,4 @@
-import ./tests/helpers { finished_file, rest }
+import ./tests/helpers { finished_file, next, rest, unfinished_file, with_unfinished_file }
 
 test "each declared reader gets the whole file, and then it has vanished" {
   var files = FileSystem.new(4, 8)
@@ -27,6 +27,18 @@ test "an empty write or buffer changes nothing, even on a full device" {
   expect rest(edit files, finished_file(edit files, query, "").reader()) == ""
   expect files.read(reader, edit nothing) == :bytes(0)
   expect rest(edit files, reader) == "ab"
+}
+
+test "a read with no room says whether there's anything to read" {
+  var (files, file) = with_unfinished_file(""), nothing = List<u8>()
+  expect files.read(file.reader(), edit nothing) == :not_yet
+  files.write(file, "ab")
+  expect files.blocks_used() == 1
+  expect files.read(file.reader(), edit nothing) == :bytes(0)
+  expect next(edit files, file.reader()) == "ab" and files.blocks_used() == 1
+  expect files.read(file.reader(), edit nothing) == :not_yet
+  files.finish(file)
+  expect files.blocks_used() == 0 and files.read(file.reader(), edit nothing) == :end
 }
 
 test "a finished file can't be written, and a closed reader can't be read" {
@@ -58,6 +70,31 @@ test "canceling a query drops all of its files, and no other's" {
   expect files.write(unfinished, "e") fails :canceled
   expect files.finish(unfinished) fails :canceled
   expect files.create(doomed) fails :canceled
+}
+
+test "canceling a query drops what's left of its many files" {
+  var files = FileSystem.new(4, 8)
+  (doomed, other) = (files.start_query(), files.start_query())
+  made = List.filled_by(100, _ => files.create(doomed))
+  files.write(made[0], "ab")
+  files.write(made[50], "cdefg")
+  kept = unfinished_file(edit files, other, "kept")
+  expect files.blocks_used() == 4
+
+  for file in made[1..50] + made[51..] {
+    files.finish(file)
+    files.close(file.reader())
+  }
+
+  expect files.blocks_used() == 4
+  newest = unfinished_file(edit files, doomed, "h")
+  expect files.blocks_used() == 5
+
+  files.cancel(doomed)
+  expect files.blocks_used() == 1
+  for file in [made[0], made[1], newest] { expect next(edit files, file.reader()) fails :canceled }
+  expect next(edit files, kept.reader()) == "kept"
+  expect files.blocks_used() == 0 and files.peak_blocks_used() == 5
 }
 
 test "ending a query frees its blocks, and leaves no entry behind" {
@@ -119,4 +156,62 @@ test "one write can cancel another query, and then its own" {
   expect finished_file(edit files, files.start_query(), "12345") fails :out_of_space
   expect files.status(first) == :out_of_space
     and rest(edit files, finished_file(edit files, second, "h").reader()) == "h"
+}
+
+// Gives each of three queries a file, which fills a device of eight 4-byte blocks.
+fn fill_device(edit files: FileSystem, p: Query, q: Query, r: Query) {
+  _ = unfinished_file(edit files, p, "p".repeat(12))
+  _ = unfinished_file(edit files, q, "q".repeat(12))
+  _ = unfinished_file(edit files, r, "r".repeat(8))
+  expect files.blocks_used() == 8
+}
+
+test "one write cancels two queries, if its own started first and so wins the ties" {
+  var files = FileSystem.new(4, 8)
+  [w, p, q, r] = List.filled_by(4, _ => files.start_query()) else never
+  file = files.create(w)
+  fill_device(edit files, p, q, r)
+
+  files.write(file, "abcdefghijklmnop")
+  expect files.blocks_used() == 6
+  expect files.status(p) == :out_of_space and files.status(q) == :out_of_space
+  expect files.status(r) == :running
+  expect next(edit files, file.reader()) == "abcdefghijklmnop" and files.blocks_used() == 2
+}
+
+test "the same write cancels one query and then its own, if that started last" {
+  var files = FileSystem.new(4, 8)
+  [p, q, r, w] = List.filled_by(4, _ => files.start_query()) else never
+  file = files.create(w)
+  fill_device(edit files, p, q, r)
+
+  expect files.write(file, "abcdefghijklmnop") fails :out_of_space
+  expect files.blocks_used() == 5
+  expect files.status(q) == :out_of_space and files.status(w) == :out_of_space
+  expect files.status(p) == :running and files.status(r) == :running
+}
+
+test "a write that fits in its file's last block cancels nobody on a full device" {
+  var files = FileSystem.new(4, 2)
+  a = unfinished_file(edit files, files.start_query(), "abcd")
+  b = unfinished_file(edit files, files.start_query(), "e")
+  expect files.blocks_used() == 2
+  files.write(b, "fgh")
+  expect files.status(a.query) == :running and files.status(b.query) == :running
+  expect files.blocks_used() == 2
+
+  files.write(a, "i")
+  expect files.status(b.query) == :out_of_space and files.blocks_used() == 2
+  expect next(edit files, a.reader()) == "abcdi" and files.blocks_used() == 1
+}
+
+test "each failure says what went wrong" {
+  expect "{Error.canceled}" == "the query was canceled"
+  expect "{Error.out_of_space}"
+    == "the query was canceled, as it held the most when scratch space ran out"
+  expect "{Error.query_ended}" == "the query has ended"
+  expect "{Error.file_finished}" == "the file is finished, and can't be written to"
+  expect "{Error.reader_closed}" == "the reader is closed"
+  expect "{Error.mark_released}" == "the mark has been released"
+  expect "{Error.start_gone}" == "the start of the file has gone, so no reader can be added"
 }

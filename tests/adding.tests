@@ -1,7 +1,9 @@
 // Worked examples of added readers, with the blocks in use after each step.
 
 import scratch { FileSystem }
-import ./helpers { next, with_finished_file }
+import sim
+import tasks
+import ./helpers { next, with_finished_file, with_unfinished_file }
 
 test "a reader that's added while the file is being written gets all of it" {
   var files = FileSystem.new(4, 8)
@@ -120,4 +122,30 @@ test "no reader is added to a file that had bytes and no open reader" {
   expect files.add_reader(file) fails :start_gone
   files.write(file, "cd")
   expect files.blocks_used() == 0
+}
+
+test "an empty file that has lost its own reader can take another" {
+  var files = FileSystem.new(4, 8)
+  file = files.create(files.start_query())
+  files.close(file.reader())
+  files.write(file, "")
+  added = files.add_reader(file)
+  expect added.number == 1
+
+  files.write(file, "abc")
+  expect files.blocks_used() == 1 and next(edit files, added) == "abc"
+  expect next(edit files, file.reader()) fails :reader_closed
+  expect files.blocks_used() == 1
+  files.close(added)
+  expect files.blocks_used() == 0
+  expect files.add_reader(file) fails :start_gone
+}
+
+test "an added reader isn't a declared one" {
+  var (files, file) = with_unfinished_file("", readers: 2)
+  added = files.add_reader(file)
+  expect added.number == 2 and file.readers == 2 and added.file.readers == 2
+
+  sim.allow_panics(1)
+  expect tasks.isolated(() => file.reader(added.number)) fails tasks.StopReport { .. }
 }

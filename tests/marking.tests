@@ -2,7 +2,7 @@
 
 import random
 import scratch { FileSystem }
-import ./helpers { next, with_finished_file }
+import ./helpers { next, with_finished_file, with_unfinished_file }
 
 test "a reader goes back to its mark, even from the end" {
   var (files, file) = with_finished_file("abcdefghijkl")
@@ -56,6 +56,24 @@ test "a mark at the end of an unfinished file gets whatever comes next" {
     files.return_to(mark)
     expect next(edit files, file.reader()) == "(end)"
   }
+}
+
+test "a mark keeps a block that wasn't there when it was set" {
+  var (files, file) = with_unfinished_file("abcd")
+  expect files.blocks_used() == 1
+  expect next(edit files, file.reader()) == "abcd" and files.blocks_used() == 0
+  mark = files.set_mark(file.reader())
+  expect files.blocks_used() == 0
+
+  files.write(file, "ef")
+  files.finish(file)
+  expect next(edit files, file.reader()) == "ef" and files.blocks_used() == 1
+  expect files.add_reader(file) fails :start_gone
+
+  files.return_to(mark)
+  files.release(mark)
+  expect files.blocks_used() == 1
+  expect next(edit files, file.reader()) == "ef" and files.blocks_used() == 0
 }
 
 test "closing a reader releases its marks, and leaves the other reader alone" {
