@@ -267,34 +267,87 @@ test "any calls give what the model gives" (size: BlockSize, count: BlockCount, 
   pair.run([Step.start, :create(0, 1), :start, :create(0, 2)] + steps)
 }
 
-// Generated lists cancel and close so often that the device seldom fills. These steps are mostly
-// writes and reads of the newest few files.
-fn busy_step(edit rng: random.Rng) -> Step {
+// Generated lists cancel and close so often that the device seldom fills. A busy run is mostly
+// writes and reads of the newest few files, in one of three mixes.
+type Mix = plain | marking | adding
+
+// How many of a thousand steps are of each kind, in each mix. The last two reach further back among
+// a file's readers, since a file can have more of them once they're added.
+table Kind   | plain: Size | marking: Size | adding: Size {
+  start      | 60          | 30            | 18
+  cancel     | 10          | 5             | 3
+  end        | 10          | 5             | 3
+  create     | 120         | 60            | 36
+  write      | 300         | 150           | 90
+  finish     | 50          | 25            | 15
+  close      | 50          | 25            | 15
+  read       | 400         | 200           | 120
+  set_mark   | 0           | 200           | 120
+  return_to  | 0           | 200           | 120
+  release    | 0           | 100           | 60
+  add_reader | 0           | 0             | 200
+  close_any  | 0           | 0             | 100
+  read_any   | 0           | 0             | 100
+}
+
+fn Mix.share(self, kind: Kind) -> Size {
+  match self {
+    :plain => kind.plain
+    :marking => kind.marking
+    :adding => kind.adding
+  }
+}
+
+fn Mix.opening(self) -> List<Step> {
+  match self {
+    :plain => []
+    :marking => [:start, :create(0, 2)]
+    :adding => [:start, :create(0, 1)]
+  }
+}
+
+fn Kind.step(self, edit rng: random.Rng) -> Step {
   (query, file, reader) = (u8(rng.below(3)), u8(rng.below(4)), u8(rng.below(3)))
-  match rng.below(100) {
-    0..=5 => :start
-    6 => :cancel(query)
-    7 => :end(query)
-    8..=19 => :create(query, rng.below(4))
-    20..=49 => :write(file, rng.below(13))
-    50..=54 => :finish(file)
-    55..=59 => :close(file, reader)
-    else => :read(file, reader, rng.below(13))
+  (mark, any_reader, length) = (u8(rng.below(8)), u8(rng.below(8)), rng.below(13))
+  match self {
+    :start => :start
+    :cancel => :cancel(query)
+    :end => :end(query)
+    :create => :create(query, rng.below(4))
+    :write => :write(file, length)
+    :finish => :finish(file)
+    :close => :close(file, reader)
+    :read => :read(file, reader, length)
+    :set_mark => :set_mark(file, reader)
+    :return_to => :return_to(mark)
+    :release => :release(mark)
+    :add_reader => :add_reader(file)
+    :close_any => :close(file, any_reader)
+    :read_any => :read(file, any_reader, length)
   }
 }
 
-test "a long, busy run gives what the model gives" (size: BlockSize, count: BlockCount, seed: u32) {
+// Returns the kind that has this place among the mix's thousand steps.
+fn Mix.kind_at(self, place: Size) -> Kind {
+  var passed = 0
+  for kind in Kind.all {
+    passed += @share(kind)
+    if place < passed { return kind }
+  }
+
+  panic("a mix's shares add up to a thousand")
+}
+
+expect Mix.all.all(mix => Kind.all.sum(kind => mix.share(kind)) == 1000)
+
+fn Mix.run(self, size: BlockSize, count: BlockCount, seed: u32) {
   var pair = Pair.new(size, count), rng = random.new(seed)
-  pair.run(List.filled_by(250, _ => busy_step(edit rng)))
+  pair.run(@opening() + List.filled_by(250, _ => @kind_at(rng.below(1000)).step(edit rng)))
 }
 
-fn marking_step(edit rng: random.Rng) -> Step {
-  match rng.below(10) {
-    0 | 1 => :set_mark(u8(rng.below(4)), u8(rng.below(3)))
-    2 | 3 => :return_to(u8(rng.below(8)))
-    4 => :release(u8(rng.below(8)))
-    else => busy_step(edit rng)
-  }
+// Stet limits the work of each test, so one test of all three mixes would get half as many runs.
+test "a long, busy run gives what the model gives" (size: BlockSize, count: BlockCount, seed: u32) {
+  Mix.plain.run(size, count, seed)
 }
 
 test "a busy run with marks gives what the model gives" (
@@ -302,17 +355,7 @@ test "a busy run with marks gives what the model gives" (
   count: BlockCount,
   seed: u32,
 ) {
-  var pair = Pair.new(size, count), rng = random.new(seed)
-  pair.run([Step.start, :create(0, 2)] + List.filled_by(250, _ => marking_step(edit rng)))
-}
-
-fn adding_step(edit rng: random.Rng) -> Step {
-  match rng.below(10) {
-    0 | 1 => :add_reader(u8(rng.below(4)))
-    2 => :close(u8(rng.below(4)), u8(rng.below(8)))
-    3 => :read(u8(rng.below(4)), u8(rng.below(8)), rng.below(13))
-    else => marking_step(edit rng)
-  }
+  Mix.marking.run(size, count, seed)
 }
 
 test "a busy run with added readers gives what the model gives" (
@@ -320,11 +363,22 @@ test "a busy run with added readers gives what the model gives" (
   count: BlockCount,
   seed: u32,
 ) {
-  var pair = Pair.new(size, count), rng = random.new(seed)
-  pair.run([Step.start, :create(0, 1)] + List.filled_by(250, _ => adding_step(edit rng)))
+  Mix.adding.run(size, count, seed)
 }
 
-// The bookkeeping is only rearranged once most of a crowd has gone, which those runs never see.
+// A roster of readers or files is only swept when it has more than 16 and less than an eighth of
+// them are left, which those runs never see. So these make a crowd that's large enough, and give up
+// its newest until the last of those causes a sweep. Then they do the same with a second crowd.
+const crowd_size = 24
+const crowd_left = crowd_size / 8 - 1
+const crowd_gone = crowd_size - crowd_left
+
+// Picks one of `count` neighbors in either crowd. The first is the last that was given up, then
+// come those that are left, and then whatever was made just before that crowd.
+fn pick_in_crowds(edit rng: random.Rng, count: Size) -> u8 {
+  u8(crowd_size * rng.below(2) + crowd_gone - 1 + rng.below(count))
+}
+
 test "the few readers that are left of a crowd give what the model gives" (
   size: BlockSize,
   seed: u32,
@@ -332,12 +386,13 @@ test "the few readers that are left of a crowd give what the model gives" (
   var pair = Pair.new(size, 12), rng = random.new(seed)
   var steps: List<Step> = [:start, :create(0, 1), :write(0, 7)]
   for _ in 0..2 {
-    steps += List.filled(24, Step.add_reader(0))
-    steps += List.filled_by(22, newer => Step.close(0, u8(newer)))
+    steps += List.filled(crowd_size, Step.add_reader(0))
+    steps += List.filled_by(crowd_gone, newer => Step.close(0, u8(newer)))
   }
 
   for _ in 0..100 {
-    reader = u8(24 * rng.below(2) + 21 + rng.below(4))
+    // This reaches the declared reader too, as it came just before the first crowd.
+    reader = pick_in_crowds(edit rng, crowd_left + 2)
     steps.push(match rng.below(20) {
       0 => :finish(0)
       1 => :close(0, reader)
@@ -358,12 +413,12 @@ test "the few files that are left of a crowd give what the model gives" (
   var pair = Pair.new(size, 12), rng = random.new(seed)
   var steps: List<Step> = [:start]
   for _ in 0..2 {
-    steps += List.filled(24, Step.create(0, 1))
-    for newer in 0..22 { steps += [Step.finish(u8(newer)), :close(u8(newer), 0)] }
+    steps += List.filled(crowd_size, Step.create(0, 1))
+    for newer in 0..crowd_gone { steps += [Step.finish(u8(newer)), :close(u8(newer), 0)] }
   }
 
   for _ in 0..100 {
-    (file, reader) = (u8(24 * rng.below(2) + 21 + rng.below(3)), u8(rng.below(3)))
+    (file, reader) = (pick_in_crowds(edit rng, crowd_left + 1), u8(rng.below(3)))
     steps.push(match rng.below(20) {
       0 => :finish(file)
       1 => :close(file, reader)
