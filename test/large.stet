@@ -70,7 +70,7 @@ fn small_files(count: Size) {
 }
 
 // Keeps a device full of queries with one block each, so that every newcomer has another canceled.
-fn crowd(count: Size) {
+fn many_cancels(count: Size) {
   var files = FileSystem.new(16, count)
   queries = List.filled_by(2 * count, _ => {
     query = files.start_query()
@@ -237,7 +237,7 @@ fn main() {
   timed("64 KiB for 100,000 readers", () => stream(edit files, 1 << 12, 16, 100_000))
   timed("sorting 128 MiB in 64 runs", () => merge(64, 1 << 18))
   timed("a million small files", () => small_files(1_000_000))
-  timed("10,000 cancels among 20,000 queries", () => crowd(10_000))
+  timed("10,000 cancels among 20,000 queries", () => many_cancels(10_000))
   timed("a million marks at once", () => mark_every_byte(1_000_000))
   timed("ten million marks, one at a time", () => passing_marks(10_000_000))
   timed("a million readers with a mark each", () => mark_every_reader(1_000_000))
