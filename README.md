@@ -26,11 +26,19 @@ fn main() {
     Console.print(buffer[..count].utf8_lossy())
   }
 
-  Console.print("{files.blocks_used()} in use")  // 1, as the second reader hasn't passed it.
+  Console.print("{files.blocks_used()} in use")  // The second reader hasn't passed the block.
   files.close(file.reader(1))
-  Console.print("{files.blocks_used()} in use")  // 0
+  Console.print("{files.blocks_used()} in use")
   files.end_query(query)
 }
+```
+
+It prints:
+
+```text
+rows that didn't fit in memory
+1 in use
+0 in use
 ```
 
 The demo sorts a million numbers on a device that's barely larger than they are, and then lets a
@@ -71,7 +79,7 @@ fn main() {
     files.return_to(group)
     while next_row(edit files, right) is some(other) and other.key <= row.key {
       if other.key == row.key {
-        Console.print("{row.key}{row.value}{other.value}")  // 2bw, 2bx, 2cw, 2cx and 4dz
+        Console.print("{row.key}{row.value}{other.value}")
       } else {
         // No later row can match this one, so its space can go.
         files.release(group)
@@ -80,11 +88,23 @@ fn main() {
     }
   }
 
-  Console.print("{files.blocks_used()} in use")  // 1, for the last group.
+  Console.print("{files.blocks_used()} in use")  // The mark keeps the last group.
   files.release(group)
-  Console.print("{files.blocks_used()} in use")  // 0
+  Console.print("{files.blocks_used()} in use")
   files.end_query(query)
 }
+```
+
+It prints:
+
+```text
+2bw
+2bx
+2cw
+2cx
+4dz
+1 in use
+0 in use
 ```
 
 ## Adding a reader
@@ -171,11 +191,24 @@ fn supervise(size: Size, crashes: Bool) {
 
 fn main() {
   with Spills = FileSystem.new(block_size: 4, block_count: 64) {
-    supervise(100, crashes: true)   // 25 in use, and then 0
-    supervise(100, crashes: true)   // 25 in use, and then 0
-    supervise(160, crashes: false)  // 40 in use, and then 0
+    supervise(100, crashes: true)
+    supervise(100, crashes: true)
+    supervise(160, crashes: false)
   }
 }
+```
+
+It prints:
+
+```text
+25 in use
+the job didn't finish
+0 in use
+25 in use
+the job didn't finish
+0 in use
+40 in use
+0 in use
 ```
 
 ## Space and time

@@ -6,6 +6,8 @@
 # can fail there, even though `stet prove deps` passes, and then no user can ship.
 set -eu
 
+. test/readme_examples.sh
+
 package=$PWD
 work=$(mktemp -d)
 trap 'rm -rf "$work"' EXIT
@@ -15,20 +17,21 @@ cd "$work/app"
 stet add "$package" local/scratch
 echo '  may use Random' >> package.stet
 
-# Prints the README's example with this number, as a module.
-example() {
-  awk -v wanted="$1" '/^```/ { inside = /stet/ && ++seen == wanted; next } inside' \
-    "$package/README.md" | sed 's/^fn main/pub fn run/'
-}
+# Each of the README's examples becomes a module, and `examples.run` runs them all in order.
+for number in $examples; do
+  example_code "$number" | sed 's/^fn main/pub fn run/' > "src/example_$number.stet"
+done
 
-example 1 > src/example.stet
-example 2 > src/join.stet
-example 3 > src/jobs.stet
+{
+  printf 'import ./example_%s\n' $examples
+  printf '\npub fn run() {\n'
+  printf '  example_%s.run()\n' $examples
+  printf '}\n'
+} > src/examples.stet
+
 cat > src/main.stet <<'END'
 import local/scratch { FileSystem, Query }
-import ./example
-import ./jobs
-import ./join
+import ./examples
 
 fn spill(edit files: FileSystem, query: Query) -> Bool {
   require files.owns(query)
@@ -61,9 +64,7 @@ fn give_up(edit files: FileSystem, query: Query) {
 }
 
 fn main() {
-  example.run()
-  join.run()
-  jobs.run()
+  examples.run()
 
   var files = FileSystem.new(2, 4)
   query = files.start_query()
@@ -83,23 +84,6 @@ test "two file systems tell their handles apart in a generated test" (_any: u8) 
 END
 
 stet release
-test "$(out/main)" = "rows that didn't fit in memory
-1 in use
-0 in use
-2bw
-2bx
-2cw
-2cx
-4dz
-1 in use
-0 in use
-25 in use
-the job didn't finish
-0 in use
-25 in use
-the job didn't finish
-0 in use
-40 in use
-0 in use
+test "$(out/main)" = "$(for number in $examples; do example_output "$number"; done)
 true
 2 of 4 by 2"
