@@ -175,7 +175,7 @@ pub fn Marks.move_all(edit self, from: Cursor, to: Cursor) -> Size {
         == before.values().sum(group => group.count_in(index)) + gain(index, from, to, moved)
     }
 
-    moved = counter.next(moved, table.groups.value_at(at).move_all(from, to))
+    moved = counter.add(moved, table.groups.value_at(at).move_all(from, to))
   }
 
   moved

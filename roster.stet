@@ -123,7 +123,7 @@ fn Roster.sweep(edit self) {
     older.values[@first_recent + at] = take slot else continue
   }
 
-  @first_recent = counter.next(@first_recent, count)
+  @first_recent = counter.add(@first_recent, count)
 }
 
 // A change to one value changes a sum by just that value's amount.

@@ -579,11 +579,11 @@ fn Spill.pass_marks_at_end(edit self, edit device: Device) {
   claim has_marks_of(@marks, @stream, device.block_size)
 
   last = @held.last() else return
-  index = counter.next(@recycled, @held.size - 1)
+  index = counter.add(@recycled, @held.size - 1)
   end = Cursor { index, offset: last.size }
   moved = @marks.move_all(end, Cursor { index: counter.next(index), offset: 0 })
   @readers_in(index) -= moved
-  @caught_up = counter.next(@caught_up, moved)
+  @caught_up = counter.add(@caught_up, moved)
   @recycle_passed(edit device)
 }
 
