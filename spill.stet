@@ -9,10 +9,8 @@ import ./counter
 import ./cursors { Cursors }
 import ./device { Block, Device, Label, Owner, Positive }
 import ./marks { Cursor, MarkId, Marks }
+import ./shrinking { should_shrink }
 import ./stream { Stream }
-
-// A deque with room for this few blocks isn't worth shrinking.
-const few_blocks = 16
 
 // A block of the file, with the number of bytes and of readers and marks that are in it.
 type Held { block: Block, size: Size, readers: Size }
@@ -614,9 +612,8 @@ fn Spill.recycle_passed(edit self, edit device: Device) {
     @recycled = counter.next(@recycled)
   }
 
-  // A deque keeps its memory as it empties, and a file can outlive its blocks by a whole query.
-  // Waiting until three quarters have gone keeps the cost for each block constant.
-  if @most_held > few_blocks and @held.size < @most_held / 4 {
+  // A file can outlive its blocks by a whole query.
+  if should_shrink(@held.size, @most_held) {
     @held.shrink_to_fit()
     @most_held = @held.size
   }
