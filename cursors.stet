@@ -1,11 +1,14 @@
-// Where each of one file's open readers is.
+// A place in a file, and where each of one file's open readers is.
 //
 // The declared readers keep their places in a list, which is the quickest to reach. There's no end
 // to how many can be added, so those leave nothing behind when they close.
 
 import ./counter
-import ./marks { Cursor }
 import ./roster { Roster }
+
+// A reader's or a mark's place. The index counts blocks from the start of the file, even recycled
+// ones.
+pub data Cursor { index: Size, offset: Size }
 
 const start = Cursor { index: 0, offset: 0 }
 

@@ -4,11 +4,8 @@
 // an IdMap, since that never gives its memory back.
 
 import ./counter
+import ./cursors { Cursor }
 import ./shrinking { remove_and_shrink }
-
-// A reader's or a mark's place. The index counts blocks from the start of the file, even recycled
-// ones.
-pub data Cursor { index: Size, offset: Size }
 
 // A file's marks are numbered in the order that they're set, so no number is used twice.
 pub type MarkId = Size

@@ -1,19 +1,19 @@
 // One temporary file: the blocks that it still holds, and where its readers and marks are.
 //
-// Each block counts the readers that are in it, and a mark counts as a reader that stands still. A
+// Each block counts its occupants, which are the open readers and the marks that are in it. A
 // reader only goes back to a mark, and is only added while the first block is there. So the oldest
 // block has been passed for good once its count is zero, and nothing has to search for the slowest
 // reader or the earliest mark.
 
 import ./counter
-import ./cursors { Cursors }
+import ./cursors { Cursor, Cursors }
 import ./device { Block, Device, Label, Owner, Positive }
-import ./marks { Cursor, MarkId, Marks }
+import ./marks { MarkId, Marks }
 import ./shrinking { should_shrink }
 import ./stream { Stream }
 
 // A block of the file, with the number of bytes and of readers and marks that are in it.
-type Held { block: Block, size: Size, readers: Size }
+type Held { block: Block, size: Size, occupants: Size }
 
 pub type Spill {
   held: Deque<Held> = Deque(),
@@ -38,24 +38,24 @@ pub type Spill {
   }
   // The counts agree with the cursors and the marks.
   claim every i in 0..@held.size {
-    @held[i].readers == cursors_at(@cursors.all, @marks, @recycled + i)
+    @held[i].occupants == count_occupants(@cursors.all, @marks, @recycled + i)
   }
-  claim @caught_up == cursors_at(@cursors.all, @marks, @recycled + @held.size)
+  claim @caught_up == count_occupants(@cursors.all, @marks, @recycled + @held.size)
   claim @open_readers == @cursors.all.count(place => place is not none)
   claim @marks.next_id() == @stream.marks.size
   // No mark waits for a reader that has yet to be added.
   claim every mark in @stream.marks {
     if mark is some(found) { found.reader < @cursors.size }
   }
-  claim every method except [readers_in] { @owner == old @owner }
+  claim every method except [occupants_of] { @owner == old @owner }
 
-spec fn cursors_at(places: [Cursor?], marks: Marks, index: Int) -> Int {
+spec fn count_occupants(places: [Cursor?], marks: Marks, index: Int) -> Int {
   places.count(place => place is some(cursor) and cursor.index == index) + marks.count_in(index)
 }
 
 // Whether the oldest block that's held, if any, has an open reader or a mark in it.
 spec fn Spill.is_trimmed(self) -> Bool {
-  @held.size == 0 or cursors_at(@cursors.all, @marks, @recycled) > 0
+  @held.size == 0 or count_occupants(@cursors.all, @marks, @recycled) > 0
 }
 
 // Whether the file is stored on this device, and keeps no block that it could have given back.
@@ -319,7 +319,7 @@ pub fn Spill.append(edit self, edit device: Device, bytes: [u8]) -> Size {
       prove (old @stream.bytes.size + bytes.size).ceil_div(block_size) > @recycled + @held.size
       spec label = Label { owner: @owner, index: @recycled + @held.size }
       block = device.allocate(proof_only(label)) else break
-      @held.push_back(Held { block, size: 0, readers: replace(edit @caught_up, 0) })
+      @held.push_back(Held { block, size: 0, occupants: replace(edit @caught_up, 0) })
     }
 
     // The last block is none of the others, so writing to it leaves them as they were.
@@ -390,7 +390,7 @@ pub fn Spill.add_reader(edit self, device: ProofOnly<Device>) -> Size? {
   number = @cursors.add()
   @stream = proof_only(@stream.with_new_reader())
   @open_readers = counter.next(@open_readers)
-  @readers_in(0) = counter.next(@readers_in(0))
+  @occupants_of(0) = counter.next(@occupants_of(0))
   number
 }
 
@@ -456,7 +456,7 @@ pub fn Spill.set_mark(edit self, reader: Size) -> MarkId {
 
   cursor = @cursors.get(reader) else never
   @stream = proof_only(@stream.marked(reader))
-  @readers_in(cursor.index) = counter.next(@readers_in(cursor.index))
+  @occupants_of(cursor.index) = counter.next(@occupants_of(cursor.index))
   @marks.add(reader, cursor)
 }
 
@@ -476,8 +476,8 @@ pub fn Spill.return_to(edit self, edit device: Device, reader: Size, mark: MarkI
   prove has_marks_of(@marks, @stream, device.block_size)
   from = @cursors.get(reader) else never
   @cursors.set(reader, to)
-  @readers_in(from.index) -= 1
-  @readers_in(to.index) = counter.next(@readers_in(to.index))
+  @occupants_of(from.index) -= 1
+  @occupants_of(to.index) = counter.next(@occupants_of(to.index))
   @recycle_passed(edit device)
   true
 }
@@ -492,7 +492,7 @@ pub fn Spill.release(edit self, edit device: Device, reader: Size, mark: MarkId)
 
   cursor = @marks.remove(reader, mark) else return
   @stream = proof_only(@stream.released(reader, mark))
-  @readers_in(cursor.index) -= 1
+  @occupants_of(cursor.index) -= 1
   @recycle_passed(edit device)
 }
 
@@ -506,7 +506,7 @@ pub fn Spill.close(edit self, edit device: Device, reader: Size) {
   cursor = @cursors.remove(reader) else return
   @stream = proof_only(@stream.closed(reader))
   @open_readers -= 1
-  @readers_in(cursor.index) -= 1
+  @occupants_of(cursor.index) -= 1
   if @marks.is_used() {
     released = @marks.remove_all(reader)
     for at, marked in released {
@@ -514,19 +514,19 @@ pub fn Spill.close(edit self, edit device: Device, reader: Size) {
       invariant every i in 0..@held.size {
         @held[i].block == (old @held)[i].block
           and @held[i].size == (old @held)[i].size
-          and @held[i].readers
-            == cursors_at(@cursors.all, @marks, @recycled + i)
+          and @held[i].occupants
+            == count_occupants(@cursors.all, @marks, @recycled + i)
               + released[at..].count(left => left.index == @recycled + i)
       }
 
       invariant @caught_up
-        == cursors_at(@cursors.all, @marks, @recycled + @held.size)
+        == count_occupants(@cursors.all, @marks, @recycled + @held.size)
           + released[at..].count(left => left.index == @recycled + @held.size)
 
       prove (old @marks).count_in(marked.index) > @marks.count_in(marked.index)
       prove @recycled <= marked.index <= @recycled + @held.size
       prove released[at..].count(left => left.index == marked.index) > 0
-      @readers_in(marked.index) -= 1
+      @occupants_of(marked.index) -= 1
     }
   }
 
@@ -560,10 +560,10 @@ fn Spill.pass_block(edit self, edit device: Device, reader: Size) {
   }
 
   Cursor { index, .. } = @cursors.get(reader) else never
-  prove @recycled <= index < @recycled + @held.size and @held[index - @recycled].readers > 0
+  prove @recycled <= index < @recycled + @held.size and @held[index - @recycled].occupants > 0
   @cursors.set(reader, Cursor { index: counter.next(index), offset: 0 })
-  @readers_in(index) -= 1
-  @readers_in(index + 1) = counter.next(@readers_in(index + 1))
+  @occupants_of(index) -= 1
+  @occupants_of(index + 1) = counter.next(@occupants_of(index + 1))
   @recycle_passed(edit device)
 }
 
@@ -580,16 +580,16 @@ fn Spill.pass_marks_at_end(edit self, edit device: Device) {
   index = counter.add(@recycled, @held.size - 1)
   end = Cursor { index, offset: last.size }
   moved = @marks.move_all(end, Cursor { index: counter.next(index), offset: 0 })
-  @readers_in(index) -= moved
+  @occupants_of(index) -= moved
   @caught_up = counter.add(@caught_up, moved)
   @recycle_passed(edit device)
 }
 
 // The count of the readers and marks whose cursors have this index.
-fn Spill.readers_in(self, index: Size) -> edit Size {
+fn Spill.occupants_of(self, index: Size) -> edit Size {
   require @recycled <= index <= @recycled + @held.size
 
-  if index - @recycled == @held.size { @caught_up } else { @held[index - @recycled].readers }
+  if index - @recycled == @held.size { @caught_up } else { @held[index - @recycled].occupants }
 }
 
 fn Spill.recycle_passed(edit self, edit device: Device) {
@@ -601,7 +601,7 @@ fn Spill.recycle_passed(edit self, edit device: Device) {
     and @held.items() == (old @held).items()[@recycled - old @recycled..]
 
   @most_held = max(@most_held, @held.size)
-  while @held.first() is some(oldest) and oldest.readers == 0 {
+  while @held.first() is some(oldest) and oldest.occupants == 0 {
     invariant @has_blocks_on(device) and device.changed_only(@owner, old device)
 
     spec held_before = @held.items()
