@@ -11,15 +11,15 @@ must terminate
 
 import clock
 import idmap { Id, IdMap }
+import ./answers
 import ./counter
 import ./device { Device }
 import ./marks { MarkId }
-import ./spill
 import ./stream { Stream }
 import ./workspace { FileId, Workspace }
 
 pub type Positive = device.Positive
-pub type Read = spill.Read
+pub type Read = answers.Read
 
 // These four are handles, which can be copied freely. One that has outlived what it stood for
 // never reaches anything else. Each carries its file system's id, and any other refuses it.

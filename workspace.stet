@@ -3,10 +3,11 @@
 // A file is forgotten once it's finished and all of its readers have closed, so an id that finds
 // nothing stands for such a file. No id is used twice.
 
+import ./answers { Read }
 import ./device { Block, Device, Owner }
 import ./marks { MarkId }
 import ./roster { Roster }
-import ./spill { Read, Spill }
+import ./spill { Spill }
 import ./stream { Stream }
 
 pub type FileId = roster.Number
