@@ -1,6 +1,31 @@
-// What the calls on a file answer with.
+// What the calls answer with. Whichever module finds a failure raises it, and the others pass it
+// on.
 
 import ./stream { Stream }
+
+// Why a call failed.
+pub type Error =
+  | canceled      // The query was canceled by a call of `cancel`.
+  | out_of_space  // The query was canceled because it held the most blocks of a full device.
+  | query_ended
+  | file_finished
+  | reader_closed
+  | mark_released
+  | start_gone  // The file's first bytes aren't stored, so it can't take another reader.
+
+Error is Shown {
+  fn text(self) -> Text {
+    match self {
+      :canceled => "the query was canceled"
+      :out_of_space => "the query was canceled, as it held the most when scratch space ran out"
+      :query_ended => "the query has ended"
+      :file_finished => "the file is finished, and can't be written to"
+      :reader_closed => "the reader is closed"
+      :mark_released => "the mark has been released"
+      :start_gone => "the start of the file has gone, so no reader can be added"
+    }
+  }
+}
 
 // What a read found.
 pub type Read =

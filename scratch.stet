@@ -20,6 +20,7 @@ import ./workspace { FileId, Workspace }
 
 pub type Positive = device.Positive
 pub type Read = answers.Read
+pub type Error = answers.Error
 
 // These four are handles, which can be copied freely. One that has outlived what it stood for
 // never reaches anything else. Each carries its file system's id, and any other refuses it.
@@ -32,29 +33,6 @@ Query is Equal
 File is Equal
 Reader is Equal
 Mark is Equal
-
-pub type Error =
-  | canceled      // The query was canceled by a call of `cancel`.
-  | out_of_space  // The query was canceled because it held the most blocks of a full device.
-  | query_ended
-  | file_finished
-  | reader_closed
-  | mark_released
-  | start_gone  // The file's first bytes aren't stored, so it can't take another reader.
-
-Error is Shown {
-  fn text(self) -> Text {
-    match self {
-      :canceled => "the query was canceled"
-      :out_of_space => "the query was canceled, as it held the most when scratch space ran out"
-      :query_ended => "the query has ended"
-      :file_finished => "the file is finished, and can't be written to"
-      :reader_closed => "the reader is closed"
-      :mark_released => "the mark has been released"
-      :start_gone => "the start of the file has gone, so no reader can be added"
-    }
-  }
-}
 
 pub type Status = running | canceled | out_of_space | ended
 
@@ -220,8 +198,7 @@ pub fn FileSystem.add_reader(edit self, file: File) -> Reader fails Error {
   claim @changed_only_file(file, old self) and @blocks_used() == (old self).blocks_used()
 
   edit workspace = workspace_of(edit @queries, file.query)
-  number = workspace.add_reader(proof_only(@device), file.id) else fail Error.start_gone
-  Reader { file, number }
+  Reader { file, number: workspace.add_reader(proof_only(@device), file.id) }
 }
 
 // Whether two handles reach one file. For the handles that `create` returns, that's just `==`.
@@ -293,7 +270,7 @@ pub fn FileSystem.write(edit self, file: File, bytes: [u8]) fails Error {
     }
 
     edit workspace = workspace_of(edit @queries, file.query)
-    count = workspace.append(edit @device, file.id, rest) else fail Error.file_finished
+    count = workspace.append(edit @device, file.id, rest)
     if count == rest.size { return }
 
     rest = rest[count..]
@@ -339,7 +316,6 @@ pub fn FileSystem.read(edit self, reader: Reader, edit buffer: [u8]) -> Read fai
 
   edit workspace = workspace_of(edit @queries, reader.file.query)
   workspace.read(edit @device, reader.file.id, reader.number, edit buffer)
-    else fail Error.reader_closed
 }
 
 // Marks the byte where the reader stands. Until it's released, the mark keeps the blocks that a
@@ -364,9 +340,7 @@ pub fn FileSystem.set_mark(edit self, reader: Reader) -> Mark fails Error {
   claim @changed_only_file(reader.file, old self) and @blocks_used() == (old self).blocks_used()
 
   edit workspace = workspace_of(edit @queries, reader.file.query)
-  id = workspace.set_mark(proof_only(@device), reader.file.id, reader.number)
-    else fail Error.reader_closed
-  Mark { reader, id }
+  Mark { reader, id: workspace.set_mark(proof_only(@device), reader.file.id, reader.number) }
 }
 
 // Moves the mark's reader to the marked byte, whether that's back or forward. The mark stays.
@@ -393,9 +367,7 @@ pub fn FileSystem.return_to(edit self, mark: Mark) fails Error {
 
   Reader { file, number } = mark.reader
   edit workspace = workspace_of(edit @queries, file.query)
-  has_returned =
-    workspace.return_to(edit @device, file.id, number, mark.id) else fail Error.reader_closed
-  if not has_returned { fail Error.mark_released }
+  workspace.return_to(edit @device, file.id, number, mark.id)
 }
 
 // Gives up a mark, and leaves its reader where it is. It's safe to call at any time, and more than

@@ -9,7 +9,7 @@
 
 part spill_layout
 
-import ./answers { Read }
+import ./answers { Error, Read }
 import ./counter
 import ./cursors { Cursor, Cursors }
 import ./device { Block, Device, Label, Owner, Positive }
@@ -69,8 +69,6 @@ pub fn Spill.new(readers: Size, owner: Owner) -> Spill {
 }
 
 pub fn Spill.blocks_held(self) -> Size { @held.size }
-
-pub fn Spill.is_open(self, reader: Size) -> Bool { @cursors.get(reader) is not none }
 
 // Whether nobody can write to the file or read it any more.
 pub fn Spill.is_spent(self) -> Bool { @is_finished and @open_readers == 0 }
@@ -175,18 +173,18 @@ pub fn Spill.finish(edit self, edit device: Device) {
   }
 }
 
-// Adds a reader at the first byte, and returns its number. It returns none if that byte has gone.
-pub fn Spill.add_reader(edit self, device: ProofOnly<Device>) -> Size? {
+// Adds a reader at the first byte, and returns its number.
+pub fn Spill.add_reader(edit self, device: ProofOnly<Device>) -> Size fails Error {
   proved require @is_on(device)
   claim @is_on(device) and @blocks_held() == (old self).blocks_held()
   claim if (old @stream).has_start(device.block_size) {
-    result is some(number) and @stream.has_added(number, old @stream)
+    succeeds and @stream.has_added(result, old @stream)
   } else {
-    result is none and identical(self, old self)
+    fails :start_gone and identical(self, old self)
   }
 
   proof @holds_just_what_it_needs(0, device)
-  if @recycled > 0 or @has_unstored_bytes { return none }
+  if @recycled > 0 or @has_unstored_bytes { fail :start_gone }
 
   number = @cursors.add()
   @stream = proof_only(@stream.with_new_reader())
@@ -195,22 +193,22 @@ pub fn Spill.add_reader(edit self, device: ProofOnly<Device>) -> Size? {
   number
 }
 
-// Fills as much of the buffer as it can with the reader's next bytes. It returns none if the reader
-// is closed.
-pub fn Spill.read(edit self, edit device: Device, reader: Size, edit buffer: [u8]) -> Read? {
+// Fills as much of the buffer as it can with the reader's next bytes.
+pub fn Spill.read(edit self, edit device: Device, reader: Size, edit buffer: [u8]) -> Read
+    fails Error {
   proved require @is_on(device)
   claim @is_on(device) and device.changed_only(@owner, old device)
   claim @blocks_held() <= (old self).blocks_held()
   claim device.used - @blocks_held() == old device.used - (old self).blocks_held()
   claim if (old @stream).position(reader) is not none {
-    result is some(found)
-      and found.is_right(old @stream, reader, buffer, old buffer)
-      and @stream == (old @stream).advanced(reader, found.count())
+    succeeds
+      and result.is_right(old @stream, reader, buffer, old buffer)
+      and @stream == (old @stream).advanced(reader, result.count())
   } else {
-    result is none and @stream == old @stream and buffer == old buffer
+    fails :reader_closed and identical(self, old self) and buffer == old buffer
   }
 
-  var cursor = try @cursors.get(reader)
+  var cursor = @cursor_of(reader)
   var done = 0
   loop {
     invariant reader < @cursors.size and @cursors.all[reader] == cursor
@@ -245,42 +243,44 @@ pub fn Spill.read(edit self, edit device: Device, reader: Size, edit buffer: [u8
 }
 
 // Marks the place where a reader stands.
-pub fn Spill.set_mark(edit self, reader: Size) -> MarkId {
-  require @is_open(reader)
-  proved require @stream.position(reader) is not none
-  claim every device: Device {
-    if (old self).is_on(device) { @is_on(device) }
+pub fn Spill.set_mark(edit self, device: ProofOnly<Device>, reader: Size) -> MarkId fails Error {
+  proved require @is_on(device)
+  claim @is_on(device) and @blocks_held() == (old self).blocks_held()
+  claim if (old @stream).position(reader) is not none {
+    succeeds and @stream == (old @stream).marked(reader) and result == old @stream.marks.size
+  } else {
+    fails :reader_closed and identical(self, old self)
   }
 
-  claim @blocks_held() == (old self).blocks_held()
-  claim @stream == (old @stream).marked(reader) and result == old @stream.marks.size
-
-  cursor = @cursors.get(reader) else never
+  cursor = @cursor_of(reader)
   @stream = proof_only(@stream.marked(reader))
   @occupants_of(cursor.index) = counter.next(@occupants_of(cursor.index))
   @marks.add(reader, cursor)
 }
 
-// Moves a reader to one of its marks. It returns false if the mark has been released.
-pub fn Spill.return_to(edit self, edit device: Device, reader: Size, mark: MarkId) -> Bool {
-  require @is_open(reader)
+// Moves a reader to one of its marks.
+pub fn Spill.return_to(edit self, edit device: Device, reader: Size, mark: MarkId) fails Error {
   proved require @is_on(device)
   claim @is_on(device) and device.changed_only(@owner, old device)
   claim @blocks_held() <= (old self).blocks_held()
   claim device.used - @blocks_held() == old device.used - (old self).blocks_held()
-  claim result == ((old @stream).mark_position(reader, mark) is not none)
-  claim @stream == (old @stream).returned(reader, mark)
+  claim if (old @stream).position(reader) is none {
+    fails :reader_closed and identical(self, old self)
+  } else if (old @stream).mark_position(reader, mark) is none {
+    fails :mark_released and identical(self, old self)
+  } else {
+    succeeds and @stream == (old @stream).returned(reader, mark)
+  }
 
-  to = @marks.get(reader, mark) else return false
+  from = @cursor_of(reader)
+  to = @marks.get(reader, mark) else fail :mark_released
   proof @marks.counts(reader, mark)
   @stream = proof_only(@stream.returned(reader, mark))
   prove has_marks_of(@marks, @stream, device.block_size)
-  from = @cursors.get(reader) else never
   @cursors.set(reader, to)
   @occupants_of(from.index) -= 1
   @occupants_of(to.index) = counter.next(@occupants_of(to.index))
   @recycle_passed(edit device)
-  true
 }
 
 // Releases a mark, so that no block waits for it. It does nothing if the mark has gone.
@@ -345,6 +345,11 @@ pub fn Spill.discard(self, edit device: Device) {
 
     device.recycle(held.block)
   }
+}
+
+// Where a reader stands. Each call that needs an open reader starts here.
+fn Spill.cursor_of(self, reader: Size) -> Cursor fails Error {
+  @cursors.get(reader) else fail :reader_closed
 }
 
 // Moves a reader to the start of the next block.

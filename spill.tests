@@ -3,8 +3,7 @@ fn new_spill(readers: Size) -> Spill { Spill.new(readers, Owner { query: 0, file
 // Reads up to `size` bytes, which have to be there.
 fn Spill.next_text(edit self, edit device: Device, reader: Size, size: Size) -> Text {
   var buffer = List.filled(size, u8(0))
-  some(:bytes(count)) =
-    @read(edit device, reader, edit buffer) else panic("there was nothing to read")
+  :bytes(count) = @read(edit device, reader, edit buffer) else panic("there was nothing to read")
   buffer[..count].utf8_lossy()
 }
 
@@ -75,25 +74,27 @@ test "a reader can return to any byte, however the blocks are cut" {
   expect spill.append(edit device, "abcdefghij") == 10
   _ = spill.next_text(edit device, 0, skipped)
   used = device.used
-  mark = spill.set_mark(0)
+  mark = spill.set_mark(proof_only(device), 0)
   for _ in 0..3 {
     expect spill.next_text(edit device, 0, 10) == "abcdefghij"[skipped..] and device.used == used
-    expect spill.return_to(edit device, 0, mark)
+    spill.return_to(edit device, 0, mark)
   }
 
   spill.release(edit device, 0, mark)
-  expect not spill.return_to(edit device, 0, mark) and device.used == used
+  expect spill.return_to(edit device, 0, mark) fails :mark_released
+  expect device.used == used
 }
 
 test "finishing a file passes the marks at its end, even if their reader has gone back" {
   var device = Device.new(4, 1), spill = new_spill(1), buffer = [u8(0); 4]
   expect spill.append(edit device, "ab") == 2
-  start = spill.set_mark(0)
+  start = spill.set_mark(proof_only(device), 0)
   expect spill.next_text(edit device, 0, 4) == "ab"
-  ends = [spill.set_mark(0), spill.set_mark(0)]
-  expect spill.return_to(edit device, 0, start)
+  ends = [spill.set_mark(proof_only(device), 0), spill.set_mark(proof_only(device), 0)]
+  spill.return_to(edit device, 0, start)
   spill.finish(edit device)
-  expect spill.return_to(edit device, 0, ends[each(0, 1)]) and device.used == 1
+  spill.return_to(edit device, 0, ends[each(0, 1)])
+  expect device.used == 1
   spill.release(edit device, 0, start)
   expect device.used == 0 and spill.read(edit device, 0, edit buffer) == :end
 }
@@ -101,12 +102,13 @@ test "finishing a file passes the marks at its end, even if their reader has gon
 test "closing a reader frees what its marks kept, and not what another's keep" {
   var device = Device.new(2, 3), spill = new_spill(2)
   expect spill.append(edit device, "abcdef") == 6
-  _ = spill.set_mark(0)
+  _ = spill.set_mark(proof_only(device), 0)
   expect spill.next_text(edit device, 1, 4) == "abcd"
-  kept = spill.set_mark(1)
+  kept = spill.set_mark(proof_only(device), 1)
   expect spill.next_text(edit device, 1, 4) == "ef"
   spill.close(edit device, 0)
-  expect device.used == 1 and spill.return_to(edit device, 1, kept)
+  expect device.used == 1
+  spill.return_to(edit device, 1, kept)
   expect spill.next_text(edit device, 1, 4) == "ef"
 }
 
@@ -120,7 +122,8 @@ test "a reader can be added until the first block is passed, however the blocks 
     spill.close(edit device, 0)
     expect spill.next_text(edit device, 1, 16) == "abcdefghij"
   } else {
-    expect spill.add_reader(proof_only(device)) is none and not spill.is_open(1)
+    expect spill.add_reader(proof_only(device)) fails :start_gone
+    expect spill.cursor_of(1) fails :reader_closed
   }
 }
 
@@ -129,5 +132,5 @@ test "a reader can't be added once a byte has gone unstored" {
   expect spill.append(edit device, "") == 0 and spill.add_reader(proof_only(device)) == 0
   spill.close(edit device, 0)
   expect spill.append(edit device, "a") == 1 and spill.append(edit device, "") == 0
-  expect spill.add_reader(proof_only(device)) is none
+  expect spill.add_reader(proof_only(device)) fails :start_gone
 }

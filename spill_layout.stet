@@ -117,7 +117,9 @@ pub proof fn Spill.agrees_with_stream(self, device: Device) {
   require @is_on(device)
   claim if @is_spent() { @blocks_held() == 0 }
   claim @is_finished == @stream.is_finished and @is_spent() == (@stream.unless_spent() is none)
-  claim every reader: Size { @is_open(reader) == (@stream.position(reader) is not none) }
+  claim every reader: Size {
+    (@cursors.get(reader) is none) == (@stream.position(reader) is none)
+  }
 
   if @open_readers == 0 { @has_no_blocks_without_readers(device) }
 }

@@ -3,7 +3,7 @@
 // A file is forgotten once it's finished and all of its readers have closed, so an id that finds
 // nothing stands for such a file. No id is used twice.
 
-import ./answers { Read }
+import ./answers { Error, Read }
 import ./device { Block, Device, Owner }
 import ./marks { MarkId }
 import ./roster { Roster }
@@ -81,31 +81,32 @@ pub fn Workspace.create(edit self, readers: Size) -> FileId {
   id
 }
 
-// Returns how many of the bytes the device had room for, or none if the file is finished.
-pub fn Workspace.append(edit self, edit device: Device, id: FileId, bytes: [u8]) -> Size? {
+// Returns how many of the bytes the device had room for.
+pub fn Workspace.append(edit self, edit device: Device, id: FileId, bytes: [u8]) -> Size
+    fails Error {
   proved require @is_on(device) and @blocks_held <= device.used
   claim @is_on(device) and spared_others(@query, device, old device) and @changed_only(id, old self)
   claim if (old self).stream(id) is some(was) and not was.is_finished {
-    result is some(count) and count <= bytes.size and @stream(id) == was.appended(bytes[..count])
+    succeeds and result <= bytes.size and @stream(id) == was.appended(bytes[..result])
   } else {
-    result is none and @stream(id) == (old self).stream(id)
+    fails :file_finished and @stream(id) == (old self).stream(id)
   }
 
-  claim if result is some(count) and count != bytes.size { device.used == device.block_count }
-  claim if (old self).stream(id) is some(was) and result is some(count) {
-    count == bytes.size
+  claim if succeeds and result != bytes.size { device.used == device.block_count }
+  claim if succeeds and (old self).stream(id) is some(was) {
+    result == bytes.size
       or was.blocks_to_append(bytes.size, device.block_size) > device.block_count - old device.used
   }
 
-  claim if (old self).stream(id) is some(was) and result is some(count) {
-    @blocks_held - old @blocks_held == was.blocks_to_append(count, device.block_size)
+  claim if succeeds and (old self).stream(id) is some(was) {
+    @blocks_held - old @blocks_held == was.blocks_to_append(result, device.block_size)
   }
 
   claim @blocks_held >= old @blocks_held
   claim device.used - @blocks_held == old device.used - old @blocks_held
 
-  edit file = try @files.get(id)
-  if file.is_finished { return none }
+  edit file = @files.get(id) else fail :file_finished
+  if file.is_finished { fail :file_finished }
 
   before = file.blocks_held()
   count = file.append(edit device, bytes)
@@ -131,43 +132,42 @@ pub fn Workspace.finish(edit self, edit device: Device, id: FileId) {
   proof total_follows(@files, id, old @files)
 }
 
-// Returns the new reader's number, or none if the file's first byte has gone.
-pub fn Workspace.add_reader(edit self, device: ProofOnly<Device>, id: FileId) -> Size? {
+// Returns the new reader's number.
+pub fn Workspace.add_reader(edit self, device: ProofOnly<Device>, id: FileId) -> Size fails Error {
   proved require @is_on(device)
   claim @is_on(device) and @changed_only(id, old self) and @blocks_held == old @blocks_held
   claim if (old self).stream(id) is some(was) and was.has_start(device.block_size) {
-    result is some(number) and @stream(id) is some(now) and now.has_added(number, was)
+    succeeds and @stream(id) is some(now) and now.has_added(result, was)
   } else {
-    result is none and identical(self, old self)
+    fails :start_gone and identical(self, old self)
   }
 
-  edit file = try @files.get(id)
+  edit file = @files.get(id) else fail :start_gone
   number = file.add_reader(device)
   proof total_follows(@files, id, old @files)
   number
 }
 
-// Returns none if the reader is closed.
 pub fn Workspace.read(
   edit self,
   edit device: Device,
   id: FileId,
   reader: Size,
   edit buffer: [u8],
-) -> Read? {
+) -> Read fails Error {
   proved require @is_on(device)
   claim @is_on(device) and spared_others(@query, device, old device) and @changed_only(id, old self)
   claim if (old self).stream(id) is some(was) and was.position(reader) is not none {
-    result is some(found)
-      and found.is_right(was, reader, buffer, old buffer)
-      and @stream(id) == was.advanced(reader, found.count())
+    succeeds
+      and result.is_right(was, reader, buffer, old buffer)
+      and @stream(id) == was.advanced(reader, result.count())
   } else {
-    result is none and @stream(id) == (old self).stream(id) and buffer == old buffer
+    fails :reader_closed and @stream(id) == (old self).stream(id) and buffer == old buffer
   }
 
   claim device.used - @blocks_held == old device.used - old @blocks_held
 
-  edit file = try @files.get(id)
+  edit file = @files.get(id) else fail :reader_closed
   before = file.blocks_held()
   found = file.read(edit device, reader, edit buffer)
   proof total_follows(@files, id, old @files)
@@ -175,57 +175,41 @@ pub fn Workspace.read(
   found
 }
 
-// Returns none if the reader is closed.
-pub fn Workspace.set_mark(
-  edit self,
-  device: ProofOnly<Device>,
-  id: FileId,
-  reader: Size,
-) -> MarkId? {
+pub fn Workspace.set_mark(edit self, device: ProofOnly<Device>, id: FileId, reader: Size) -> MarkId
+    fails Error {
   proved require @is_on(device)
   claim @is_on(device) and @changed_only(id, old self)
   claim if (old self).stream(id) is some(was) and was.position(reader) is not none {
-    result is some(mark) and mark == was.marks.size and @stream(id) == was.marked(reader)
+    succeeds and result == was.marks.size and @stream(id) == was.marked(reader)
   } else {
-    result is none and @stream(id) == (old self).stream(id)
+    fails :reader_closed and @stream(id) == (old self).stream(id)
   }
 
-  edit file = try @files.get(id)
-  if not file.is_open(reader) { return none }
-
-  mark = file.set_mark(reader)
+  edit file = @files.get(id) else fail :reader_closed
+  mark = file.set_mark(device, reader)
   proof total_follows(@files, id, old @files)
   mark
 }
 
-// Returns whether the mark was still there, or none if the reader is closed.
-pub fn Workspace.return_to(
-  edit self,
-  edit device: Device,
-  id: FileId,
-  reader: Size,
-  mark: MarkId,
-) -> Bool? {
+pub fn Workspace.return_to(edit self, edit device: Device, id: FileId, reader: Size, mark: MarkId)
+    fails Error {
   proved require @is_on(device)
   claim @is_on(device) and spared_others(@query, device, old device) and @changed_only(id, old self)
   claim if (old self).stream(id) is some(was) and was.position(reader) is not none {
-    result == (was.mark_position(reader, mark) is not none)
-      and @stream(id) == was.returned(reader, mark)
+    @stream(id) == was.returned(reader, mark)
+      and if was.mark_position(reader, mark) is none { fails :mark_released } else { succeeds }
   } else {
-    result is none and @stream(id) == (old self).stream(id)
+    fails :reader_closed and @stream(id) == (old self).stream(id)
   }
 
   claim @blocks_held <= old @blocks_held
   claim device.used - @blocks_held == old device.used - old @blocks_held
 
-  edit file = try @files.get(id)
-  if not file.is_open(reader) { return none }
-
+  edit file = @files.get(id) else fail :reader_closed
   before = file.blocks_held()
-  has_returned = file.return_to(edit device, reader, mark)
+  file.return_to(edit device, reader, mark)
   proof total_follows(@files, id, old @files)
   @blocks_held -= before - file.blocks_held()
-  has_returned
 }
 
 pub fn Workspace.release(edit self, edit device: Device, id: FileId, reader: Size, mark: MarkId) {

@@ -28,8 +28,8 @@ test "a file is forgotten once it's finished and closed, in either order" {
 
   // Its id doesn't reach the file that takes its place.
   expect workspace.append(edit device, workspace.create(1), "new") == 3
-  expect workspace.append(edit device, file, "old") is none
-  expect workspace.read(edit device, file, 0, edit buffer) is none
+  expect workspace.append(edit device, file, "old") fails :file_finished
+  expect workspace.read(edit device, file, 0, edit buffer) fails :reader_closed
 }
 
 test "discarding a workspace leaves another's blocks alone" {
