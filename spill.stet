@@ -88,7 +88,7 @@ pub fn Spill.append(edit self, edit device: Device, bytes: [u8]) -> Size {
   claim @blocks_held() >= (old self).blocks_held()
   claim @blocks_held() - (old self).blocks_held()
     == (old @stream).blocks_to_append(result, device.block_size)
-  claim device.used - @blocks_held() == old device.used - (old self).blocks_held()
+  claim @accounts_for(device, old self, old device)
 
   // Nobody is left to read them, so they needn't be stored.
   if @open_readers == 0 {
@@ -111,7 +111,7 @@ pub fn Spill.append(edit self, edit device: Device, bytes: [u8]) -> Size {
     invariant 0 <= done <= bytes.size and @stream == (old @stream).appended(bytes[..done])
     invariant @has_blocks_on(device) and device.changed_only(@owner, old device)
     invariant @is_settled(block_size)
-    invariant device.used - @held.size == old device.used - old @held.size
+    invariant @accounts_for(device, old self, old device)
 
     if @held.is_empty() or @held[@held.size - 1].size == device.block_size {
       prove @stream.bytes.size == (@recycled + @held.size) * block_size
@@ -151,7 +151,7 @@ pub fn Spill.finish(edit self, edit device: Device) {
   proved require @is_on(device)
   claim @is_on(device) and device.changed_only(@owner, old device)
   claim @blocks_held() <= (old self).blocks_held()
-  claim device.used - @blocks_held() == old device.used - (old self).blocks_held()
+  claim @accounts_for(device, old self, old device)
   claim @stream == (old @stream).finished()
 
   if @is_finished { return }
@@ -199,7 +199,7 @@ pub fn Spill.read(edit self, edit device: Device, reader: Size, edit buffer: [u8
   proved require @is_on(device)
   claim @is_on(device) and device.changed_only(@owner, old device)
   claim @blocks_held() <= (old self).blocks_held()
-  claim device.used - @blocks_held() == old device.used - (old self).blocks_held()
+  claim @accounts_for(device, old self, old device)
   claim if (old @stream).position(reader) is not none {
     succeeds
       and result.is_right(old @stream, reader, buffer, old buffer)
@@ -263,7 +263,7 @@ pub fn Spill.return_to(edit self, edit device: Device, reader: Size, mark: MarkI
   proved require @is_on(device)
   claim @is_on(device) and device.changed_only(@owner, old device)
   claim @blocks_held() <= (old self).blocks_held()
-  claim device.used - @blocks_held() == old device.used - (old self).blocks_held()
+  claim @accounts_for(device, old self, old device)
   claim if (old @stream).position(reader) is none {
     fails :reader_closed and identical(self, old self)
   } else if (old @stream).mark_position(reader, mark) is none {
@@ -288,7 +288,7 @@ pub fn Spill.release(edit self, edit device: Device, reader: Size, mark: MarkId)
   proved require @is_on(device)
   claim @is_on(device) and device.changed_only(@owner, old device)
   claim @blocks_held() <= (old self).blocks_held()
-  claim device.used - @blocks_held() == old device.used - (old self).blocks_held()
+  claim @accounts_for(device, old self, old device)
   claim @stream == (old @stream).released(reader, mark)
 
   cursor = @marks.remove(reader, mark) else return
@@ -302,7 +302,7 @@ pub fn Spill.close(edit self, edit device: Device, reader: Size) {
   proved require @is_on(device)
   claim @is_on(device) and device.changed_only(@owner, old device)
   claim @stream == (old @stream).closed(reader) and @blocks_held() <= (old self).blocks_held()
-  claim device.used - @blocks_held() == old device.used - (old self).blocks_held()
+  claim @accounts_for(device, old self, old device)
 
   cursor = @cursors.remove(reader) else return
   @stream = proof_only(@stream.closed(reader))
@@ -358,7 +358,7 @@ fn Spill.pass_block(edit self, edit device: Device, reader: Size) {
   proved require @is_done_with_block(reader, device.block_size)
   claim @has_blocks_on(device) and device.changed_only(@owner, old device)
   claim @is_laid_out(device.block_size) and @is_trimmed() and @held.size <= old @held.size
-  claim device.used - @blocks_held() == old device.used - (old self).blocks_held()
+  claim @accounts_for(device, old self, old device)
   claim every other in 0..@cursors.size {
     if @is_done_with_block(other, device.block_size) {
       other != reader and (old self).is_done_with_block(other, device.block_size)
@@ -379,7 +379,7 @@ fn Spill.pass_marks_at_end(edit self, edit device: Device) {
   proved require has_marks_of(@marks, Stream { ..@stream, is_finished: false }, device.block_size)
   claim @has_blocks_on(device) and device.changed_only(@owner, old device)
   claim @is_laid_out(device.block_size) and @is_trimmed() and @held.size <= old @held.size
-  claim device.used - @blocks_held() == old device.used - (old self).blocks_held()
+  claim @accounts_for(device, old self, old device)
   claim has_marks_of(@marks, @stream, device.block_size)
 
   last = @held.last() else return
@@ -402,7 +402,7 @@ fn Spill.recycle_passed(edit self, edit device: Device) {
   proved require @has_blocks_on(device) and @is_laid_out(device.block_size)
   claim @has_blocks_on(device) and device.changed_only(@owner, old device)
   claim @is_laid_out(device.block_size) and @is_trimmed() and @held.size <= old @held.size
-  claim device.used - @blocks_held() == old device.used - (old self).blocks_held()
+  claim @accounts_for(device, old self, old device)
   claim @recycled >= old @recycled
     and @held.items() == (old @held).items()[@recycled - old @recycled..]
 

@@ -19,6 +19,11 @@ pub spec fn Spill.is_on(self, device: Device) -> Bool {
   @has_blocks_on(device) and @is_settled(device.block_size)
 }
 
+// Whether the device's count of blocks in use has moved just as this file's count has.
+pub spec fn Spill.accounts_for(self, device: Device, before: Spill, device_before: Device) -> Bool {
+  device.used - device_before.used == @held.size - before.held.size
+}
+
 spec fn Spill.is_settled(self, block_size: Int) -> Bool {
   @is_laid_out(block_size)
     and @is_trimmed()

@@ -55,6 +55,16 @@ pub spec fn Workspace.is_on(self, device: Device) -> Bool {
   }
 }
 
+// Whether the device's count of blocks in use has moved just as this query's count has.
+pub spec fn Workspace.accounts_for(
+  self,
+  device: Device,
+  before: Workspace,
+  device_before: Device,
+) -> Bool {
+  device.used - device_before.used == @blocks_held - before.blocks_held
+}
+
 // Whether every block that another query had in `before` is as it was.
 pub spec fn spared_others(query: Size, device: Device, before: Device) -> Bool {
   device.block_size == before.block_size and every block: Block {
@@ -103,16 +113,12 @@ pub fn Workspace.append(edit self, edit device: Device, id: FileId, bytes: [u8])
   }
 
   claim @blocks_held >= old @blocks_held
-  claim device.used - @blocks_held == old device.used - old @blocks_held
+  claim @accounts_for(device, old self, old device)
 
-  edit file = @files.get(id) else fail :file_finished
-  if file.is_finished { fail :file_finished }
-
-  before = file.blocks_held()
-  count = file.append(edit device, bytes)
-  proof total_follows(@files, id, old @files)
-  @blocks_held += file.blocks_held() - before
-  count
+  @change_file(edit device, id, (edit file, edit disk) => {
+    if file.is_finished { fail Error.file_finished }
+    file.append(edit disk, bytes)
+  }) else fail :file_finished
 }
 
 pub fn Workspace.finish(edit self, edit device: Device, id: FileId) {
@@ -120,16 +126,10 @@ pub fn Workspace.finish(edit self, edit device: Device, id: FileId) {
   claim @is_on(device) and spared_others(@query, device, old device) and @changed_only(id, old self)
   claim @stream(id)
     == if (old self).stream(id) is some(was) { was.finished().unless_spent() } else { none }
-  claim device.used - @blocks_held == old device.used - old @blocks_held
+  claim @accounts_for(device, old self, old device)
 
-  edit file = @files.get(id) else return
-  before = file.blocks_held()
-  file.finish(edit device)
-  proof total_follows(@files, id, old @files)
-  @blocks_held -= before - file.blocks_held()
-  proof file.agrees_with_stream(device)
-  if file.is_spent() { _ = @files.remove(id) }
-  proof total_follows(@files, id, old @files)
+  _ = @change_file(edit device, id, (edit file, edit disk) => file.finish(edit disk))
+  @forget_if_spent(proof_only(device), id)
 }
 
 // Returns the new reader's number.
@@ -165,14 +165,10 @@ pub fn Workspace.read(
     fails :reader_closed and @stream(id) == (old self).stream(id) and buffer == old buffer
   }
 
-  claim device.used - @blocks_held == old device.used - old @blocks_held
+  claim @accounts_for(device, old self, old device)
 
-  edit file = @files.get(id) else fail :reader_closed
-  before = file.blocks_held()
-  found = file.read(edit device, reader, edit buffer)
-  proof total_follows(@files, id, old @files)
-  @blocks_held -= before - file.blocks_held()
-  found
+  @change_file(edit device, id, (edit file, edit disk) => file.read(edit disk, reader, edit buffer))
+    else fail :reader_closed
 }
 
 pub fn Workspace.set_mark(edit self, device: ProofOnly<Device>, id: FileId, reader: Size) -> MarkId
@@ -203,13 +199,10 @@ pub fn Workspace.return_to(edit self, edit device: Device, id: FileId, reader: S
   }
 
   claim @blocks_held <= old @blocks_held
-  claim device.used - @blocks_held == old device.used - old @blocks_held
+  claim @accounts_for(device, old self, old device)
 
-  edit file = @files.get(id) else fail :reader_closed
-  before = file.blocks_held()
-  file.return_to(edit device, reader, mark)
-  proof total_follows(@files, id, old @files)
-  @blocks_held -= before - file.blocks_held()
+  @change_file(edit device, id, (edit file, edit disk) => file.return_to(edit disk, reader, mark))
+    else fail :reader_closed
 }
 
 pub fn Workspace.release(edit self, edit device: Device, id: FileId, reader: Size, mark: MarkId) {
@@ -218,13 +211,9 @@ pub fn Workspace.release(edit self, edit device: Device, id: FileId, reader: Siz
   claim @stream(id)
     == if (old self).stream(id) is some(was) { was.released(reader, mark) } else { none }
   claim @blocks_held <= old @blocks_held
-  claim device.used - @blocks_held == old device.used - old @blocks_held
+  claim @accounts_for(device, old self, old device)
 
-  edit file = @files.get(id) else return
-  before = file.blocks_held()
-  file.release(edit device, reader, mark)
-  proof total_follows(@files, id, old @files)
-  @blocks_held -= before - file.blocks_held()
+  _ = @change_file(edit device, id, (edit file, edit disk) => file.release(edit disk, reader, mark))
 }
 
 pub fn Workspace.close(edit self, edit device: Device, id: FileId, reader: Size) {
@@ -233,16 +222,10 @@ pub fn Workspace.close(edit self, edit device: Device, id: FileId, reader: Size)
   claim @stream(id)
     == if (old self).stream(id) is some(was) { was.closed(reader).unless_spent() } else { none }
   claim @blocks_held <= old @blocks_held
-  claim device.used - @blocks_held == old device.used - old @blocks_held
+  claim @accounts_for(device, old self, old device)
 
-  edit file = @files.get(id) else return
-  before = file.blocks_held()
-  file.close(edit device, reader)
-  proof total_follows(@files, id, old @files)
-  @blocks_held -= before - file.blocks_held()
-  proof file.agrees_with_stream(device)
-  if file.is_spent() { _ = @files.remove(id) }
-  proof total_follows(@files, id, old @files)
+  _ = @change_file(edit device, id, (edit file, edit disk) => file.close(edit disk, reader))
+  @forget_if_spent(proof_only(device), id)
 }
 
 // Gives back every block of every file.
@@ -259,6 +242,46 @@ pub fn Workspace.discard(take self, edit device: Device) {
 
     file = @files.get(id) else never
     file.discard(edit device)
+  }
+}
+
+// Makes a call on one file, and counts the blocks that it takes or frees. It returns none if the
+// file has been forgotten.
+inline fn Workspace.change_file<T, E>(
+  edit self,
+  edit device: Device,
+  id: FileId,
+  call: fn(edit Spill, edit Device) -> T fails E,
+) -> T? fails E {
+  proved require @is_on(device)
+  claim @is_on(device) and spared_others(@query, device, old device) and @changed_only(id, old self)
+  claim @accounts_for(device, old self, old device)
+
+  edit file = try @files.get(id)
+  before = file.blocks_held()
+  answer = call(edit file, edit device) catch error {
+    // A call that fails has taken and freed nothing.
+    proof total_follows(@files, id, old @files)
+    fail error
+  }
+
+  proof total_follows(@files, id, old @files)
+  @blocks_held += file.blocks_held() - before
+  answer
+}
+
+inline fn Workspace.forget_if_spent(edit self, device: ProofOnly<Device>, id: FileId) {
+  proved require @is_on(device)
+  claim @is_on(device) and @changed_only(id, old self) and @blocks_held == old @blocks_held
+  claim @stream(id) == if (old self).stream(id) is some(was) { was.unless_spent() } else { none }
+
+  file = @files.get(id) else return
+  proof file.agrees_with_stream(device)
+  if file.is_spent() {
+    _ = @files.remove(id)
+
+    // A spent file holds no blocks, so the total stands without it.
+    proof total_follows(@files, id, old @files)
   }
 }
 
