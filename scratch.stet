@@ -9,6 +9,8 @@ pub module
 must only panic explicitly
 must terminate
 
+part running_out
+
 import clock
 import idmap { Id, IdMap }
 import ./answers
@@ -219,59 +221,40 @@ pub fn FileSystem.write(edit self, file: File, bytes: [u8]) fails Error {
 
   claim @changed_only_file(file, old self)
 
-  // Nobody is canceled if the free blocks are enough.
-  spec fits = (old self).stream(file) is some(stream)
-    and stream.blocks_to_append(bytes.size, (old self).device.block_size)
-      <= (old self).block_count() - (old self).blocks_used()
-  claim if fits {
-    @status(file.query) == :running and @changed_only(file.query, old self)
-  }
-
-  claim @canceled_fairly(file.query, old self)
-
-  // If it's the writer that's canceled, the blocks that it gave back are as many as any query has.
-  claim if @status(file.query) != (old self).status(file.query) {
-    fails :out_of_space and every other: Query {
-      not @owns(other) or @blocks_held(other) <= @block_count() - @blocks_used()
-    }
-  }
-
-  // Each cancel came only when the blocks that the writer could have were too few, and no other
-  // query was canceled in place of a writer that had grown larger.
-  spec needed = (old self).blocks_held_after(file, bytes.size)
-  claim @canceled_only_for(needed, file.query, old self)
-
   // It fails only because its query has stopped or its file is finished, and says which.
   claim if fails error { error == (refusal(@status(file.query)) else :file_finished) }
-  claim if @status(file.query) != :running { fails }
+
+  // These are README.md's "Running out of space", in its order. running_out.stet defines them.
+  spec needed = (old self).blocks_held_after(file, bytes.size)
+  claim @canceled_nobody_if_it_fit(file, bytes.size, old self)
+  claim @canceled_only_when_full(file.query, needed, old self)
+  claim @canceled_the_largest(file.query, old self)
+  claim @counted_the_write_so_far(file.query, old self)
+  claim @stopped_only_for_space(file.query, old self)
 
   var rest = bytes
   loop {
     decreases @queries.values.count(entry => entry.status == :running)
     invariant @id == old @id and @block_count() == (old self).block_count()
-    invariant @canceled_fairly(file.query, old self) and @changed_only_file(file, old self)
-    invariant @canceled_only_for(needed, file.query, old self)
+    invariant @has_written_all_but(rest, file, bytes, old self)
+    invariant @changed_only_file(file, old self)
     invariant @status(file.query) != :running or @blocks_held_after(file, rest.size) == needed
-    invariant if fits { identical(self, old self) and rest == bytes }
-    invariant rest.size <= bytes.size and rest == bytes[bytes.size - rest.size..]
-    invariant if (old self).stream(file) is some(was) and not was.is_finished {
-      @status(file.query) != :running
-        or @stream(file) == was.appended(bytes[..bytes.size - rest.size])
-    } else {
-      identical(self, old self)
+    invariant if (old self).has_room_for(file, bytes.size) {
+      identical(self, old self) and rest == bytes
     }
 
-    invariant if @status(file.query) == (old self).status(file.query) {
-      @blocks_held(file.query) >= (old self).blocks_held(file.query)
-    } else {
-      @status(file.query) == :out_of_space and every other: Query {
-        not @owns(other) or @blocks_held(other) <= @block_count() - @blocks_used()
-      }
-    }
+    invariant @canceled_only_when_full(file.query, needed, old self)
+    invariant @canceled_the_largest(file.query, old self)
+    invariant @counted_the_write_so_far(file.query, old self)
+    invariant @stopped_only_for_space(file.query, old self)
 
     edit workspace = workspace_of(edit @queries, file.query)
     count = workspace.append(edit @device, file.id, rest)
     if count == rest.size { return }
+
+    // This step shortens the search, which every importer's release repeats.
+    prove (old self).stream(file) is some(was)
+      and @stream(file) == was.appended(bytes[..bytes.size - rest.size + count])
 
     rest = rest[count..]
     @stop(@largest_query(), :out_of_space)
@@ -507,60 +490,6 @@ spec fn FileSystem.dropped_only(self, query: Query, before: FileSystem) -> Bool 
 spec fn FileSystem.changed_only(self, query: Query, before: FileSystem) -> Bool {
   every other: Query {
     other.id == query.id or identical(@queries.get(other.id), before.queries.get(other.id))
-  }
-}
-
-// Whether each query that has stopped since `before` was canceled for space, and each of those but
-// the writer held something, and no less than any query that was spared. Nothing else has happened
-// to any query but the writer.
-spec fn FileSystem.canceled_fairly(self, writer: Query, before: FileSystem) -> Bool {
-  @id == before.id and @owns(writer) and every query: Query {
-    if not @owns(query) {
-      true
-    } else if @status(query) == before.status(query) {
-      query == writer or identical(@queries.get(query.id), before.queries.get(query.id))
-    } else {
-      before.status(query) == :running
-        and @status(query) == :out_of_space
-        and (query == writer or @was_largest(query, writer, before))
-    }
-  }
-}
-
-spec fn FileSystem.was_largest(self, victim: Query, writer: Query, before: FileSystem) -> Bool {
-  require @id == before.id and @owns(victim)
-
-  before.blocks_held(victim) > 0 and every other: Query {
-    if @owns(other) and (other == writer or @status(other) == :running) {
-      before.blocks_held(other) <= before.blocks_held(victim)
-    }
-  }
-}
-
-// How many blocks the file's query would hold once this many more bytes were written to the file.
-spec fn FileSystem.blocks_held_after(self, file: File, count: Int) -> Int {
-  require @owns(file.query)
-
-  stream = @stream(file) else return @blocks_held(file.query)
-  @blocks_held(file.query) + stream.blocks_to_append(count, @device.block_size)
-}
-
-// Whether each query that has stopped since `before` had to, for the writer to hold `needed`
-// blocks. The writer's room is what it holds and what's free. Without any one victim's blocks, that
-// would be too little, and no more than the victim held.
-spec fn FileSystem.canceled_only_for(self, needed: Int, writer: Query, before: FileSystem) -> Bool {
-  require @id == before.id and @owns(writer)
-
-  room = @blocks_held(writer) + @block_count() - @blocks_used()
-  every victim: Query {
-    if not @owns(victim) or @status(victim) == before.status(victim) {
-      true
-    } else if victim == writer {
-      room < needed
-    } else {
-      gained = before.blocks_held(victim)
-      room - gained < needed and room - gained <= gained
-    }
   }
 }
 
