@@ -1,7 +1,4 @@
 // Laws about many calls. Nothing imports this file, which is only here for its proofs.
-//
-// The claims on each call are written with a proof-only stream. This one keeps its own record of
-// what went in and what came out, so it doesn't depend on that stream meaning what it should.
 
 import ./marks { MarkId }
 import ./scratch { File, FileSystem, Mark, Query, Reader }
@@ -64,6 +61,9 @@ pub fn added_reader_gets_what_was_written(
 }
 
 // Makes the calls, and says whether a reader that starts at the first byte got the right answers.
+//
+// The claims on each call are written with a proof-only stream. This keeps its own record of what
+// went in and what came out, so it doesn't depend on that stream meaning what it should.
 fn follow(
   edit files: FileSystem,
   file: File,
@@ -183,25 +183,7 @@ pub fn closed_reader_stays_closed(edit files: FileSystem, closed: Reader, call: 
   claim if succeeds { result }
   claim if files.stream(closed.file) is some(stream) { stream.has_closed(closed.number) }
 
-  match call {
-    :start_query => _ = files.start_query()
-    :cancel(query) => files.cancel(query)
-    :end_query(query) => files.end_query(query)
-    :create(query, readers) => _ = files.create(query, readers)
-    :add_reader(file) => return not is_reader_of(files.add_reader(file), closed.file, closed.number)
-    :write(file, bytes) => files.write(file, bytes)
-    :finish(file) => files.finish(file)
-    :read(reader, size) => {
-      var buffer = List.filled(size, u8(0))
-      _ = files.read(reader, edit buffer)
-    }
-    :close(reader) => files.close(reader)
-    :set_mark(reader) => _ = files.set_mark(reader)
-    :return_to(mark) => files.return_to(mark)
-    :release(mark) => files.release(mark)
-  }
-
-  true
+  not (make(edit files, call) is :reader(added) and is_reader_of(added, closed.file, closed.number))
 }
 
 // No call brings a forgotten file back or gives its handle to a new one, for as long as its query
@@ -213,12 +195,19 @@ pub fn forgotten_file_stays_forgotten(edit files: FileSystem, gone: File, call: 
   claim files.stream(gone) is none
   claim if files.status(gone.query) == :running { files.has_made(gone) }
 
+  not (make(edit files, call) is :file(created) and created.is_same(gone))
+}
+
+type NewHandle = file(File) | reader(Reader) | neither
+
+// Makes any call, and returns the file or the reader that it gave out.
+fn make(edit files: FileSystem, call: Call) -> NewHandle {
   match call {
     :start_query => _ = files.start_query()
     :cancel(query) => files.cancel(query)
     :end_query(query) => files.end_query(query)
-    :create(query, readers) => return not files.create(query, readers).is_same(gone)
-    :add_reader(file) => _ = files.add_reader(file)
+    :create(query, readers) => return :file(files.create(query, readers))
+    :add_reader(file) => return :reader(files.add_reader(file))
     :write(file, bytes) => files.write(file, bytes)
     :finish(file) => files.finish(file)
     :read(reader, size) => {
@@ -231,7 +220,7 @@ pub fn forgotten_file_stays_forgotten(edit files: FileSystem, gone: File, call: 
     :release(mark) => files.release(mark)
   }
 
-  true
+  :neither
 }
 
 fn is_reader_of(reader: Reader, file: File, number: Size) -> Bool {
