@@ -13,16 +13,15 @@ part running_out
 
 import clock
 import idmap { Id, IdMap }
-import ./answers
 import ./counter
 import ./device { Device }
 import ./marks { MarkId }
+import ./reading
 import ./stream { Stream }
 import ./workspace { FileId, Workspace }
 
 pub type Positive = device.Positive
-pub type Read = answers.Read
-pub type Error = answers.Error
+pub type Read = reading.Read
 
 // These four are handles, which can be copied freely. One that has outlived what it stood for
 // never reaches anything else. Each carries its file system's id, and any other refuses it.
@@ -35,6 +34,31 @@ Query is Equal
 File is Equal
 Reader is Equal
 Mark is Equal
+
+// Why a call failed. The modules below import this, and fail with it themselves. It's declared here
+// because an importer couldn't give a trait to an alias.
+pub type Error =
+  | canceled      // The query was canceled by a call of `cancel`.
+  | out_of_space  // The query was canceled because it held the most blocks of a full device.
+  | query_ended
+  | file_finished
+  | reader_closed
+  | mark_released
+  | start_gone  // The file's first bytes aren't stored, so it can't take another reader.
+
+Error is Shown {
+  fn text(self) -> Text {
+    match self {
+      :canceled => "the query was canceled"
+      :out_of_space => "the query was canceled, as it held the most when scratch space ran out"
+      :query_ended => "the query has ended"
+      :file_finished => "the file is finished, and can't be written to"
+      :reader_closed => "the reader is closed"
+      :mark_released => "the mark has been released"
+      :start_gone => "the start of the file has gone, so no reader can be added"
+    }
+  }
+}
 
 pub type Status = running | canceled | out_of_space | ended
 

@@ -9,11 +9,12 @@
 
 part spill_layout
 
-import ./answers { Error, Read }
 import ./counter
 import ./cursors { Cursor, Cursors }
 import ./device { Block, Device, Label, Owner, Positive }
 import ./marks { MarkId, Marks }
+import ./reading { Read }
+import ./scratch { Error }
 import ./shrinking { should_shrink }
 import ./stream { Stream }
 

@@ -3,10 +3,11 @@
 // A file is forgotten once it's finished and all of its readers have closed, so an id that finds
 // nothing stands for such a file. No id is used twice.
 
-import ./answers { Error, Read }
 import ./device { Block, Device, Owner }
 import ./marks { MarkId }
+import ./reading { Read }
 import ./roster { Roster }
+import ./scratch { Error }
 import ./spill { Spill }
 import ./stream { Stream }
 

@@ -30,8 +30,14 @@ done
 } > src/examples.stet
 
 cat > src/main.stet <<'END'
-import local/scratch { FileSystem, Query }
+import local/scratch { Error, File, FileSystem, Query }
 import ./examples
+
+trait Retryable { is_worth_retrying(self) -> Bool }
+
+Error is Retryable {
+  fn is_worth_retrying(self) -> Bool { self == :out_of_space }
+}
 
 fn spill(edit files: FileSystem, query: Query) -> Bool {
   require files.owns(query)
@@ -54,6 +60,18 @@ fn spill(edit files: FileSystem, query: Query) -> Bool {
   found == :bytes(3) and buffer[..] == "row".bytes and found_again == found and again == buffer
 }
 
+fn overflow(edit files: FileSystem, file: File, rival: Query) {
+  require files.owns(file.query) and files.owns(rival) and rival != file.query
+  claim if files.status(file.query) != :running { fails }
+  claim if files.status(file.query) != (old files).status(file.query) { fails :out_of_space }
+  claim if files.status(rival) != (old files).status(rival) {
+    files.status(rival) == :out_of_space
+      and (old files).blocks_held(rival) >= (old files).blocks_held(file.query)
+  }
+
+  files.write(file, "more than fits")
+}
+
 fn give_up(edit files: FileSystem, query: Query) {
   require files.owns(query)
   claim files.status(query) == :ended
@@ -71,6 +89,9 @@ fn main() {
   Console.print("{spill(edit files, query)}")
   give_up(edit files, query)
   Console.print("{files.peak_blocks_used()} of {files.block_count()} by {files.block_size()}")
+
+  file = files.create(files.start_query())
+  overflow(edit files, file, query) catch error { Console.print("{error.is_worth_retrying()}") }
 }
 END
 
@@ -86,4 +107,5 @@ END
 stet release
 test "$(out/main)" = "$(for number in $examples; do example_output "$number"; done)
 true
-2 of 4 by 2"
+2 of 4 by 2
+true"
