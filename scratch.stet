@@ -13,15 +13,15 @@ part running_out
 
 import clock
 import idmap { Id, IdMap }
+import ./answers { FileError }
 import ./counter
 import ./device { Device }
 import ./marks { MarkId }
-import ./reading
 import ./stream { Stream }
 import ./workspace { FileId, Workspace }
 
 pub type Positive = device.Positive
-pub type Read = reading.Read
+pub type Read = answers.Read
 
 // These four are handles, which can be copied freely. One that has outlived what it stood for
 // never reaches anything else. Each carries its file system's id, and any other refuses it.
@@ -35,8 +35,7 @@ File is Equal
 Reader is Equal
 Mark is Equal
 
-// Why a call failed. The modules below import this, and fail with it themselves. It's declared here
-// because an importer couldn't give a trait to an alias.
+// This can't move to another module, since an importer couldn't give a trait to its alias here.
 pub type Error =
   | canceled      // The query was canceled by a call of `cancel`.
   | out_of_space  // The query was canceled because it held the most blocks of a full device.
@@ -224,7 +223,8 @@ pub fn FileSystem.add_reader(edit self, file: File) -> Reader fails Error {
   claim @changed_only_file(file, old self) and @blocks_used() == (old self).blocks_used()
 
   edit workspace = workspace_of(edit @queries, file.query)
-  Reader { file, number: workspace.add_reader(proof_only(@device), file.id) }
+  number = workspace.add_reader(proof_only(@device), file.id) catch e { fail error_of(e) }
+  Reader { file, number }
 }
 
 // Whether two handles reach one file. For the handles that `create` returns, that's just `==`.
@@ -273,7 +273,7 @@ pub fn FileSystem.write(edit self, file: File, bytes: [u8]) fails Error {
     invariant @stopped_only_for_space(file.query, old self)
 
     edit workspace = workspace_of(edit @queries, file.query)
-    count = workspace.append(edit @device, file.id, rest)
+    count = workspace.append(edit @device, file.id, rest) catch e { fail error_of(e) }
     if count == rest.size { return }
 
     // This step shortens the search, which every importer's release repeats.
@@ -322,7 +322,9 @@ pub fn FileSystem.read(edit self, reader: Reader, edit buffer: [u8]) -> Read fai
   claim @changed_only_file(reader.file, old self)
 
   edit workspace = workspace_of(edit @queries, reader.file.query)
-  workspace.read(edit @device, reader.file.id, reader.number, edit buffer)
+  workspace.read(edit @device, reader.file.id, reader.number, edit buffer) catch e {
+    fail error_of(e)
+  }
 }
 
 // Marks the byte where the reader stands. Until it's released, the mark keeps the blocks that a
@@ -347,7 +349,11 @@ pub fn FileSystem.set_mark(edit self, reader: Reader) -> Mark fails Error {
   claim @changed_only_file(reader.file, old self) and @blocks_used() == (old self).blocks_used()
 
   edit workspace = workspace_of(edit @queries, reader.file.query)
-  Mark { reader, id: workspace.set_mark(proof_only(@device), reader.file.id, reader.number) }
+  id = workspace.set_mark(proof_only(@device), reader.file.id, reader.number) catch e {
+    fail error_of(e)
+  }
+
+  Mark { reader, id }
 }
 
 // Moves the mark's reader to the marked byte, whether that's back or forward. The mark stays.
@@ -374,7 +380,7 @@ pub fn FileSystem.return_to(edit self, mark: Mark) fails Error {
 
   Reader { file, number } = mark.reader
   edit workspace = workspace_of(edit @queries, file.query)
-  workspace.return_to(edit @device, file.id, number, mark.id)
+  workspace.return_to(edit @device, file.id, number, mark.id) catch e { fail error_of(e) }
 }
 
 // Gives up a mark, and leaves its reader where it is. It's safe to call at any time, and more than
@@ -436,6 +442,13 @@ fn workspace_of(queries: IdMap<Entry>, query: Query) -> edit Workspace fails Err
     :out_of_space => fail Error.out_of_space
     :ended => never
   }
+}
+
+table error_of(error: FileError) -> Error {
+  :file_finished => :file_finished
+  :reader_closed => :reader_closed
+  :mark_released => :mark_released
+  :start_gone    => :start_gone
 }
 
 fn remove_entry(edit queries: IdMap<Entry>, id: Id<Entry>) -> Entry? {

@@ -9,12 +9,11 @@
 
 part spill_layout
 
+import ./answers { FileError, Read }
 import ./counter
 import ./cursors { Cursor, Cursors }
 import ./device { Block, Device, Label, Owner, Positive }
 import ./marks { MarkId, Marks }
-import ./reading { Read }
-import ./scratch { Error }
 import ./shrinking { should_shrink }
 import ./stream { Stream }
 
@@ -175,7 +174,7 @@ pub fn Spill.finish(edit self, edit device: Device) {
 }
 
 // Adds a reader at the first byte, and returns its number.
-pub fn Spill.add_reader(edit self, device: ProofOnly<Device>) -> Size fails Error {
+pub fn Spill.add_reader(edit self, device: ProofOnly<Device>) -> Size fails FileError {
   proved require @is_on(device)
   claim @is_on(device) and @blocks_held() == (old self).blocks_held()
   claim if (old @stream).has_start(device.block_size) {
@@ -196,7 +195,7 @@ pub fn Spill.add_reader(edit self, device: ProofOnly<Device>) -> Size fails Erro
 
 // Fills as much of the buffer as it can with the reader's next bytes.
 pub fn Spill.read(edit self, edit device: Device, reader: Size, edit buffer: [u8]) -> Read
-    fails Error {
+    fails FileError {
   proved require @is_on(device)
   claim @is_on(device) and device.changed_only(@owner, old device)
   claim @blocks_held() <= (old self).blocks_held()
@@ -244,7 +243,8 @@ pub fn Spill.read(edit self, edit device: Device, reader: Size, edit buffer: [u8
 }
 
 // Marks the place where a reader stands.
-pub fn Spill.set_mark(edit self, device: ProofOnly<Device>, reader: Size) -> MarkId fails Error {
+pub fn Spill.set_mark(edit self, device: ProofOnly<Device>, reader: Size) -> MarkId
+    fails FileError {
   proved require @is_on(device)
   claim @is_on(device) and @blocks_held() == (old self).blocks_held()
   claim if (old @stream).position(reader) is not none {
@@ -260,7 +260,7 @@ pub fn Spill.set_mark(edit self, device: ProofOnly<Device>, reader: Size) -> Mar
 }
 
 // Moves a reader to one of its marks.
-pub fn Spill.return_to(edit self, edit device: Device, reader: Size, mark: MarkId) fails Error {
+pub fn Spill.return_to(edit self, edit device: Device, reader: Size, mark: MarkId) fails FileError {
   proved require @is_on(device)
   claim @is_on(device) and device.changed_only(@owner, old device)
   claim @blocks_held() <= (old self).blocks_held()
@@ -349,7 +349,7 @@ pub fn Spill.discard(self, edit device: Device) {
 }
 
 // Where a reader stands. Each call that needs an open reader starts here.
-fn Spill.cursor_of(self, reader: Size) -> Cursor fails Error {
+fn Spill.cursor_of(self, reader: Size) -> Cursor fails FileError {
   @cursors.get(reader) else fail :reader_closed
 }
 

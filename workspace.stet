@@ -3,11 +3,10 @@
 // A file is forgotten once it's finished and all of its readers have closed, so an id that finds
 // nothing stands for such a file. No id is used twice.
 
+import ./answers { FileError, Read }
 import ./device { Block, Device, Owner }
 import ./marks { MarkId }
-import ./reading { Read }
 import ./roster { Roster }
-import ./scratch { Error }
 import ./spill { Spill }
 import ./stream { Stream }
 
@@ -94,7 +93,7 @@ pub fn Workspace.create(edit self, readers: Size) -> FileId {
 
 // Returns how many of the bytes the device had room for.
 pub fn Workspace.append(edit self, edit device: Device, id: FileId, bytes: [u8]) -> Size
-    fails Error {
+    fails FileError {
   proved require @is_on(device) and @blocks_held <= device.used
   claim @is_on(device) and spared_others(@query, device, old device) and @changed_only(id, old self)
   claim if (old self).stream(id) is some(was) and not was.is_finished {
@@ -117,7 +116,7 @@ pub fn Workspace.append(edit self, edit device: Device, id: FileId, bytes: [u8])
   claim @accounts_for(device, old self, old device)
 
   @change_file(edit device, id, (edit file, edit disk) => {
-    if file.is_finished { fail Error.file_finished }
+    if file.is_finished { fail FileError.file_finished }
     file.append(edit disk, bytes)
   }) else fail :file_finished
 }
@@ -134,7 +133,8 @@ pub fn Workspace.finish(edit self, edit device: Device, id: FileId) {
 }
 
 // Returns the new reader's number.
-pub fn Workspace.add_reader(edit self, device: ProofOnly<Device>, id: FileId) -> Size fails Error {
+pub fn Workspace.add_reader(edit self, device: ProofOnly<Device>, id: FileId) -> Size
+    fails FileError {
   proved require @is_on(device)
   claim @is_on(device) and @changed_only(id, old self) and @blocks_held == old @blocks_held
   claim if (old self).stream(id) is some(was) and was.has_start(device.block_size) {
@@ -155,7 +155,7 @@ pub fn Workspace.read(
   id: FileId,
   reader: Size,
   edit buffer: [u8],
-) -> Read fails Error {
+) -> Read fails FileError {
   proved require @is_on(device)
   claim @is_on(device) and spared_others(@query, device, old device) and @changed_only(id, old self)
   claim if (old self).stream(id) is some(was) and was.position(reader) is not none {
@@ -173,7 +173,7 @@ pub fn Workspace.read(
 }
 
 pub fn Workspace.set_mark(edit self, device: ProofOnly<Device>, id: FileId, reader: Size) -> MarkId
-    fails Error {
+    fails FileError {
   proved require @is_on(device)
   claim @is_on(device) and @changed_only(id, old self)
   claim if (old self).stream(id) is some(was) and was.position(reader) is not none {
@@ -189,7 +189,7 @@ pub fn Workspace.set_mark(edit self, device: ProofOnly<Device>, id: FileId, read
 }
 
 pub fn Workspace.return_to(edit self, edit device: Device, id: FileId, reader: Size, mark: MarkId)
-    fails Error {
+    fails FileError {
   proved require @is_on(device)
   claim @is_on(device) and spared_others(@query, device, old device) and @changed_only(id, old self)
   claim if (old self).stream(id) is some(was) and was.position(reader) is not none {

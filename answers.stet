@@ -1,6 +1,9 @@
-// What a read answers with, and when that answer is right.
+// What the calls on one file answer with.
 
 import ./stream { Stream }
+
+// Why a file refused a call. The file system passes each on as the `Error` of the same name.
+pub type FileError = file_finished | reader_closed | mark_released | start_gone
 
 // What a read found.
 pub type Read =
