@@ -349,7 +349,7 @@ pub fn Spill.discard(self, edit device: Device) {
 }
 
 // Where a reader stands. Each call that needs an open reader starts here.
-fn Spill.cursor_of(self, reader: Size) -> Cursor fails FileError {
+inline fn Spill.cursor_of(self, reader: Size) -> Cursor fails FileError {
   @cursors.get(reader) else fail :reader_closed
 }
 

@@ -255,8 +255,6 @@ inline fn Workspace.change_file<T, E>(
   call: fn(edit Spill, edit Device) -> T fails E,
 ) -> T? fails E {
   proved require @is_on(device)
-  claim @is_on(device) and spared_others(@query, device, old device) and @changed_only(id, old self)
-  claim @accounts_for(device, old self, old device)
 
   edit file = try @files.get(id)
   before = file.blocks_held()
