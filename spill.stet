@@ -116,6 +116,10 @@ pub fn Spill.append(edit self, edit device: Device, bytes: [u8]) -> Size {
     if @held.is_empty() or @held[@held.size - 1].size == device.block_size {
       prove @stream.bytes.size == (@recycled + @held.size) * block_size
       prove (old @stream.bytes.size + bytes.size).ceil_div(block_size) > @recycled + @held.size
+
+      // This step shortens the search, which every importer's release repeats.
+      prove (old @stream).blocks_to_append(bytes.size, block_size) > device.used - old device.used
+
       spec label = Label { owner: @owner, index: @recycled + @held.size }
       block = device.allocate(proof_only(label)) else break
       @held.push_back(Held { block, size: 0, occupants: replace(edit @caught_up, 0) })
