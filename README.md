@@ -1,96 +1,71 @@
 # scratch
 
-A temporary file system for query spills, on a simulated device. Each file belongs to a query and
-declares its readers. A block is reused as soon as the last of them has passed it, so a merge writes
-its output into the blocks that its inputs leave behind. When the device is full, the query holding
-the most blocks is canceled. All bookkeeping is in memory, and the device holds only the files' bytes.
+This package is a temporary file system for the rows that a database query can't keep in memory. Such
+files are usually read once, so it reuses each block as soon as the file's last reader has passed it.
+A merge therefore writes its output into the blocks that its inputs leave behind, and needs little
+more space than its data.
 
-Add it to a program with `stet add DIR local/scratch`, where DIR is this folder, and put
-`may use Random` below its line in package.stet. Each file system draws one random number, by which it
-knows its own handles. Your release proves the package's claims again, which takes a minute or two the
-first time.
+The files are on a simulated device of a fixed size, and all of the bookkeeping is in memory. Each file
+belongs to a query. When the device is full, the query that holds the most blocks is canceled, and all
+of its files are dropped.
 
-```stet
-import local/scratch { FileSystem }
+It's proved that each reader gets exactly the bytes written, that a block is kept just as long as it's
+needed, and that the query canceled for space is one that holds the most. A merge's peak space, the
+package's memory and its speed are only tested. [What's proved](#whats-proved) and
+[What's only tested](#whats-only-tested) have the details.
 
-fn main() {
-  var files = FileSystem.new(block_size: 4096, block_count: 1024)
-  query = files.start_query()
+## Add it to a program
 
-  file = files.create(query, readers: 2)
-  files.write(file, "rows that didn't fit in memory")
-  files.finish(file)
+1. In your program's folder, run `stet add DIR local/scratch`, where DIR is this folder.
+2. In your package.stet, put the indented line `may use Random` below the package's line. Each file
+   system draws one random id, by which it knows its own handles, and uses `Random` for nothing else.
 
-  var buffer = [u8(0); 512]
-  while files.read(file.reader(0), edit buffer) is :bytes(count) {
-    Console.print(buffer[..count].utf8_lossy())
-  }
+Your release proves the package's claims again, which takes a minute or two the first time.
 
-  Console.print("{files.blocks_used()} in use")  // The second reader hasn't passed the block.
-  files.close(file.reader(1))
-  Console.print("{files.blocks_used()} in use")
-  files.end_query(query)
-}
-```
+## Spill rows and read them back
 
-It prints:
-
-```text
-rows that didn't fit in memory
-1 in use
-0 in use
-```
-
-The demo sorts a million numbers on a device that's barely larger than they are, and then lets a
-runaway join fill it. Build and run it with `stet build demo/main.stet -o tmp/demo && tmp/demo`.
-
-## Marks
-
-A reader can mark its place, and return there as often as it likes. Until it's released, a mark keeps
-the blocks that a reader standing there would, and they count as its query's. This merge join reads
-the right side's equal keys again for each matching row on the left.
+This program spills two sorted runs of rows, merges them into a third file, and reads that back. The
+rows take 250 blocks, and the device has only two more. Put it in src/main.stet, and run
+`stet run src/main.stet`.
 
 ```stet
 import local/scratch { FileSystem, Query, Reader }
 
-data Row { key: Char, value: Char }
-
-fn spill(edit files: FileSystem, query: Query, rows: Str) -> Reader {
+// Spills a thousand rows of eight bytes, which are every second number from `first`.
+fn spill_run(edit files: FileSystem, query: Query, first: u64) -> Reader {
   file = files.create(query)
-  files.write(file, rows)
+  for row in first..first + 2000 by 2 { files.write(file, row.le_bytes()) }
   files.finish(file)
   file.reader()
 }
 
-fn next_row(edit files: FileSystem, reader: Reader) -> Row? {
-  var buffer = [u8(0); 2]
+// Returns the next row of a finished file, or none at its end.
+fn next_row(edit files: FileSystem, reader: Reader) -> u64? {
+  var buffer = [u8(0); 8]
   if files.read(reader, edit buffer) == :end { return none }
-  Row { key: Char(buffer[0]), value: Char(buffer[1]) }
+  buffer.load_le64(0)
 }
 
 fn main() {
-  var files = FileSystem.new(block_size: 4, block_count: 8)
+  var files = FileSystem.new(block_size: 64, block_count: 252)
   query = files.start_query()
-  left = spill(edit files, query, "1a2b2c4d")
-  right = spill(edit files, query, "2w2x3y4z")
+  evens = spill_run(edit files, query, 0)
+  odds = spill_run(edit files, query, 1)
+  Console.print("the runs take {files.blocks_used()} blocks")
 
-  var group = files.set_mark(right)
-  while next_row(edit files, left) is some(row) {
-    files.return_to(group)
-    while next_row(edit files, right) is some(other) and other.key <= row.key {
-      if other.key == row.key {
-        Console.print("{row.key}{row.value}{other.value}")
-      } else {
-        // No later row can match this one, so its space can go.
-        files.release(group)
-        group = files.set_mark(right)
-      }
-    }
+  // These two runs are merged by taking a row from each in turn.
+  merged = files.create(query)
+  while next_row(edit files, evens) is some(even) and next_row(edit files, odds) is some(odd) {
+    files.write(merged, even.le_bytes())
+    files.write(merged, odd.le_bytes())
   }
 
-  Console.print("{files.blocks_used()} in use")  // The mark keeps the last group.
-  files.release(group)
-  Console.print("{files.blocks_used()} in use")
+  files.finish(merged)
+  Console.print("merging them peaks at {files.peak_blocks_used()} blocks")
+
+  var count = 0
+  while next_row(edit files, merged.reader()) == u64(count) { count += 1 }
+  Console.print("{count} rows come back in order, leaving {files.blocks_used()} blocks")
   files.end_query(query)
 }
 ```
@@ -98,30 +73,20 @@ fn main() {
 It prints:
 
 ```text
-2bw
-2bx
-2cw
-2cx
-4dz
-1 in use
-0 in use
+the runs take 250 blocks
+merging them peaks at 252 blocks
+2000 rows come back in order, leaving 0 blocks
 ```
 
-## Adding a reader
+Merging k runs needs at most k blocks more than the runs take. So use blocks that are much smaller than
+a run, since runs of a single block need nearly twice their size.
 
-`files.add_reader(file)` returns a new reader, which starts at the file's first byte and is then like
-any other. The file may be finished or not, and its other readers may have begun or closed.
-
-No block is kept in case a reader is added, so the call fails with `:start_gone` if:
-
-- the first block has been recycled, because every reader and mark had passed it or gone
-- bytes were written while the file had no open reader, since those are never stored
-- the file is finished and has no open reader, since it's then forgotten, even if it was empty.
-
-So add the reader before the others leave the first block, or be ready to produce the rows again. A
-mark at the first byte keeps the call possible, but holds the whole file until it's released.
+The demo is a full merge sort of a million numbers, after which a runaway join fills the device. To run
+it from this folder, use `stet build demo/main.stet -o tmp/demo && tmp/demo`.
 
 ## Calls
+
+Each of these but the first is a method of `FileSystem`.
 
 | Call | What it does |
 |-|-|
@@ -211,29 +176,132 @@ the job didn't finish
 0 in use
 ```
 
-## Space and time
+## Several readers
 
-Merging k runs needs at most k blocks more than the runs take. Sorting 128 MiB in 64 runs, with
-blocks of 4 KiB, peaks at 32,831 blocks for 32,768 of data. Runs of a single block are the worst
-case, and need nearly twice their size.
+A file declares how many readers it has, and each of them gets all of its bytes. A block is kept until
+they have all passed it, so close any reader that you turn out not to need.
 
-test/large.stet times the package. On one core, writing 1 GiB and reading it back took 0.15 s in
-64 KiB pieces (0.3 to 0.9 s if the device's memory was new), and about 2 s in 16-byte pieces, or 15 ns
-a call. Reads and writes don't slow down with more readers or files. `finish` looks at each of the
-file's marks, declared readers and open added ones, `close` at that reader's marks, and running out of
-space at each query that hasn't been ended.
+```stet
+import local/scratch { FileSystem }
 
-`add_reader` takes constant time on average. Adding a million readers to a small file and reading it
-with each took 0.06 s.
+fn main() {
+  var files = FileSystem.new(block_size: 4096, block_count: 1024)
+  query = files.start_query()
 
-Added readers give back their memory as they close, and files as they're forgotten, in any order and
-even while others stay. That takes constant time on average. Ten million rescans of a file, each with
-a new reader, took 0.7 s and under 16 KiB. Fifty running queries that each made 100,000 files and kept
-one took 32 MiB, where one such query took 27 MiB.
+  file = files.create(query, readers: 2)
+  files.write(file, "rows that didn't fit in memory")
+  files.finish(file)
 
-Apart from the blocks that they free, the calls on marks take constant time on average, as they use
-hash tables that grow and shrink. Setting a million marks, returning to each and releasing them took
-0.3 s. Setting and releasing ten million, one at a time, took 0.4 s and under 16 KiB.
+  var buffer = [u8(0); 512]
+  while files.read(file.reader(0), edit buffer) is :bytes(count) {
+    Console.print(buffer[..count].utf8_lossy())
+  }
+
+  Console.print("{files.blocks_used()} in use")  // The second reader hasn't passed the block.
+  files.close(file.reader(1))
+  Console.print("{files.blocks_used()} in use")
+  files.end_query(query)
+}
+```
+
+It prints:
+
+```text
+rows that didn't fit in memory
+1 in use
+0 in use
+```
+
+## Marks
+
+A reader can mark its place, and return there as often as it likes. Until it's released, a mark keeps
+the blocks that a reader standing there would, and they count as its query's. This merge join reads
+the right side's equal keys again for each matching row on the left.
+
+```stet
+import local/scratch { FileSystem, Query, Reader }
+
+data Row { key: Char, value: Char }
+
+fn spill(edit files: FileSystem, query: Query, rows: Str) -> Reader {
+  file = files.create(query)
+  files.write(file, rows)
+  files.finish(file)
+  file.reader()
+}
+
+fn next_row(edit files: FileSystem, reader: Reader) -> Row? {
+  var buffer = [u8(0); 2]
+  if files.read(reader, edit buffer) == :end { return none }
+  Row { key: Char(buffer[0]), value: Char(buffer[1]) }
+}
+
+fn main() {
+  var files = FileSystem.new(block_size: 4, block_count: 8)
+  query = files.start_query()
+  left = spill(edit files, query, "1a2b2c4d")
+  right = spill(edit files, query, "2w2x3y4z")
+
+  var group = files.set_mark(right)
+  while next_row(edit files, left) is some(row) {
+    files.return_to(group)
+    while next_row(edit files, right) is some(other) and other.key <= row.key {
+      if other.key == row.key {
+        Console.print("{row.key}{row.value}{other.value}")
+      } else {
+        // No later row can match this one, so its space can go.
+        files.release(group)
+        group = files.set_mark(right)
+      }
+    }
+  }
+
+  Console.print("{files.blocks_used()} in use")  // The mark keeps the last group.
+  files.release(group)
+  Console.print("{files.blocks_used()} in use")
+  files.end_query(query)
+}
+```
+
+It prints:
+
+```text
+2bw
+2bx
+2cw
+2cx
+4dz
+1 in use
+0 in use
+```
+
+## Adding a reader
+
+`files.add_reader(file)` returns a new reader, which starts at the file's first byte and is then like
+any other. The file may be finished or not, and its other readers may have begun or closed.
+
+No block is kept in case a reader is added, so the call fails with `:start_gone` if:
+
+- the first block has been recycled, because every reader and mark had passed it or gone
+- bytes were written while the file had no open reader, since those are never stored
+- the file is finished and has no open reader, since it's then forgotten, even if it was empty.
+
+So add the reader before the others leave the first block, or be ready to produce the rows again. A
+mark at the first byte keeps the call possible, but holds the whole file until it's released.
+
+## Time and memory
+
+Reads and writes don't slow down with more readers or files. On one core, a small one takes about
+15 ns, and large ones move several GiB a second. `add_reader` and the calls on marks take constant time
+on average, apart from the blocks that they free.
+
+Three things take longer as a program grows. `finish` looks at each of the file's marks, declared
+readers and open added ones. `close` looks at that reader's marks. Running out of space looks at each
+query that hasn't been ended.
+
+The bookkeeping gives back its memory as blocks are freed, marks are released, added readers close and
+files are finished and closed. It does so in any order, even while others stay, and in constant time on
+average.
 
 ## What's proved
 
@@ -278,7 +346,7 @@ those of its files, as when you end a query twice.
 
 The proofs take Stet's own libraries as correct, and don't cover running out of memory. To read them,
 start with stream.stet, which says what a file is. The claims on the calls in scratch.stet are written
-in its terms, and proved.stet puts them together.
+in its terms, running_out.stet has those about a full device, and proved.stet puts them together.
 
 ## What's checked at run time
 
@@ -301,16 +369,22 @@ readers and marks that are in one block.
 
 ## What's only tested
 
-- Who loses a tie, and that `peak_blocks_used` returns the device's peak, against a plain model with
-  generated calls. That model also checks the bytes, marks, added readers, blocks and cancels again.
-- That the handle of an ended query never reaches a newer one.
-- A merge's peak space, and the demo's sort.
-- That the bookkeeping gives back its memory as blocks are freed, marks released, added readers closed
-  and files forgotten.
-- That file systems get different ids in a test, within the limit above.
-- That `add_reader` and the calls on marks stay fast with a million marks, readers or blocks, which
-  test/large.stet times.
-- Sharing between cores, and ending the queries of jobs that crash.
-- That the three examples above run as shown, by test/readme.sh.
-- That a program which adds the package can be released, by slow/importer.sh. It takes over a minute, so
-  `stet test --scripts` leaves it out. Run it from this folder after you change the code or a proof.
+- Tests compare generated calls with a plain model. That's how they check who loses a tie, and that
+  `peak_blocks_used` returns the device's peak. The model also checks the bytes, marks, added readers,
+  blocks and cancels again.
+- They check that the handle of an ended query never reaches a newer one, and that file systems get
+  different ids, within the limit above.
+- They check a merge's peak space, the demo's sort, and that the bookkeeping gives back its memory.
+- They share a file system between cores, and end the queries of jobs that crash.
+- test/large.stet runs and times the package with a million marks, readers or blocks.
+- test/readme.sh checks that the examples above print what's shown.
+- slow/importer.sh checks that a program which adds the package can be released.
+
+## Change the package
+
+NOTES.md has the rules that a change must keep. scratch.stet has the public calls, workspace.stet holds
+one query's files, spill.stet holds one file's blocks, and device.stet is the device.
+
+From this folder, run `stet prove --thorough` and `stet test --thorough --scripts`. If you've changed
+the code or a proof, run `sh slow/importer.sh` too, which the tests leave out because it takes over a
+minute.
