@@ -29,9 +29,13 @@ done
   printf '}\n'
 } > src/examples.stet
 
+sed 's|^import scratch|import local/scratch|; s/^fn main/pub fn run/' \
+  "$package/test/never_panics.stet" > src/never_panics.stet
+
 cat > src/main.stet <<'END'
 import local/scratch { Error, File, FileSystem, Query }
 import ./examples
+import ./never_panics
 
 trait Retryable { is_worth_retrying(self) -> Bool }
 
@@ -83,6 +87,7 @@ fn give_up(edit files: FileSystem, query: Query) {
 
 fn main() {
   examples.run()
+  never_panics.run()
 
   var files = FileSystem.new(2, 4)
   query = files.start_query()
