@@ -29,11 +29,15 @@ done
   printf '}\n'
 } > src/examples.stet
 
-sed 's|^import scratch|import local/scratch|; s/^fn main/pub fn run/' \
-  "$package/test/never_panics.stet" > src/never_panics.stet
+# So does each program that claims that it never panics.
+for name in any_calls never_panics; do
+  sed 's|^import scratch|import local/scratch|; s/^fn main/pub fn run/' \
+    "$package/test/$name.stet" > "src/$name.stet"
+done
 
 cat > src/main.stet <<'END'
 import local/scratch { Error, File, FileSystem, Query }
+import ./any_calls
 import ./examples
 import ./never_panics
 
@@ -87,6 +91,7 @@ fn give_up(edit files: FileSystem, query: Query) {
 
 fn main() {
   examples.run()
+  any_calls.run()
   never_panics.run()
 
   var files = FileSystem.new(2, 4)
