@@ -25,7 +25,10 @@ None.
     and files are forgotten. That holds in any order, and while other readers, marks and files stay.
 11. On average, adding a reader and the calls on marks don't slow down with more readers, more marks or
     a longer file, apart from the blocks that they free.
-12. A program that adds the package can be released.
+12. A program that adds the package can be released, with the claims of rule 13 too.
+13. A program can say `claim never panics except [counter.next]`, in just those words, whichever calls
+    it makes on its file system's own handles. Only `start_query`, `add_reader`, `finish`, `read`,
+    `close`, `set_mark`, `return_to` and `release` need the exception.
 
 ## Other rules
 - Of the queries that tie for the most blocks, the one that started last is canceled.

@@ -139,7 +139,7 @@ pub fn FileSystem.status(self, query: Query) -> Status {
 
 // Starts a query. Call `end_query` when it's over, even if it was canceled.
 pub fn FileSystem.start_query(edit self) -> Query {
-  claim never panics except [counter.add]
+  claim never panics except [counter.next]
   claim @owns(result) and (old self).status(result) == :ended and @status(result) == :running
   claim @blocks_held(result) == 0 and @changed_only(result, old self)
 
@@ -207,7 +207,7 @@ pub fn File.reader(self, number: Size = 0) -> Reader {
 // while no reader was open, or if the file is finished and has no open reader.
 pub fn FileSystem.add_reader(edit self, file: File) -> Reader fails Error {
   require @owns(file.query)
-  claim never panics except [counter.add]
+  claim never panics except [counter.next]
   claim if fails error { error == (refusal(@status(file.query)) else :start_gone) }
 
   // A file that has its first byte gets one more reader, and nothing else changes.
@@ -288,7 +288,7 @@ pub fn FileSystem.write(edit self, file: File, bytes: [u8]) fails Error {
 // Says that nothing more will be written, so that the file's readers can reach its end.
 pub fn FileSystem.finish(edit self, file: File) fails Error {
   require @owns(file.query)
-  claim never panics except [counter.add]
+  claim never panics except [counter.next]
   claim fails == (@status(file.query) != :running)
   claim if fails error { error == refusal(@status(file.query)) }
   claim @stream(file)
@@ -302,7 +302,7 @@ pub fn FileSystem.finish(edit self, file: File) fails Error {
 // Copies the reader's next bytes to the buffer. It fills the buffer unless there are too few.
 pub fn FileSystem.read(edit self, reader: Reader, edit buffer: [u8]) -> Read fails Error {
   require @owns(reader.file.query)
-  claim never panics except [counter.add]
+  claim never panics except [counter.next]
 
   // A file that was dropped never seems to have ended.
   claim if (old self).status(reader.file.query) != :running { fails }
@@ -331,7 +331,7 @@ pub fn FileSystem.read(edit self, reader: Reader, edit buffer: [u8]) -> Read fai
 // reader standing there would.
 pub fn FileSystem.set_mark(edit self, reader: Reader) -> Mark fails Error {
   require @owns(reader.file.query)
-  claim never panics except [counter.add]
+  claim never panics except [counter.next]
   claim if fails error {
     error == (refusal(@status(reader.file.query)) else :reader_closed)
   }
@@ -359,7 +359,7 @@ pub fn FileSystem.set_mark(edit self, reader: Reader) -> Mark fails Error {
 // Moves the mark's reader to the marked byte, whether that's back or forward. The mark stays.
 pub fn FileSystem.return_to(edit self, mark: Mark) fails Error {
   require @owns(mark.reader.file.query)
-  claim never panics except [counter.add]
+  claim never panics except [counter.next]
 
   // It succeeds if the mark is still there, and nothing changes but its reader's position.
   spec reader = mark.reader
@@ -387,7 +387,7 @@ pub fn FileSystem.return_to(edit self, mark: Mark) fails Error {
 // once.
 pub fn FileSystem.release(edit self, mark: Mark) {
   require @owns(mark.reader.file.query)
-  claim never panics except [counter.add]
+  claim never panics except [counter.next]
 
   spec reader = mark.reader
   claim @stream(reader.file)
@@ -408,7 +408,7 @@ pub fn FileSystem.release(edit self, mark: Mark) {
 // more than once.
 pub fn FileSystem.close(edit self, reader: Reader) {
   require @owns(reader.file.query)
-  claim never panics except [counter.add]
+  claim never panics except [counter.next]
   claim @stream(reader.file)
     == if (old self).stream(reader.file) is some(was) {
       was.closed(reader.number).unless_spent()
