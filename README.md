@@ -289,6 +289,55 @@ No block is kept in case a reader is added, so the call fails with `:start_gone`
 So add the reader before the others leave the first block, or be ready to produce the rows again. A
 mark at the first byte keeps the call possible, but holds the whole file until it's released.
 
+## Claim that your program never panics
+
+Whichever calls you make on a file system's own handles, you can prove
+`claim never panics except [counter.next]`. The exception is the panic for a count that passes 2^56.
+Its name is part of what the package promises, and you don't need to import it.
+
+- **These calls need the exception:** `start_query`, `add_reader`, `finish`, `read`, `close`,
+  `set_mark`, `return_to` and `release`.
+- **The others need none,** so a plain `claim never panics` will do.
+
+Your code has to meet each call's conditions, which are under
+[What's checked at run time](#whats-checked-at-run-time). So where a function is given a handle,
+require that the file system owns it.
+
+```stet
+import local/scratch { File, FileSystem, Query }
+
+fn write_row(edit files: FileSystem, query: Query) -> File {
+  require files.owns(query)
+  claim never panics
+
+  file = files.create(query)
+  files.write(file, "row")
+  file
+}
+
+fn seal(edit files: FileSystem, file: File) {
+  require files.owns(file.query)
+  claim never panics except [counter.next]
+
+  files.finish(file)
+}
+
+fn main() {
+  var files = FileSystem.new(block_size: 4, block_count: 8)
+  query = files.start_query()
+  file = write_row(edit files, query)
+  seal(edit files, file)
+  Console.print("{files.blocks_used()} in use")
+  files.end_query(query)
+}
+```
+
+It prints:
+
+```text
+1 in use
+```
+
 ## Time and memory
 
 Reads and writes don't slow down with more readers or files. On one core, a small one takes about
@@ -342,7 +391,8 @@ those of its files, as when you end a query twice.
   free, and then it's one that holds the most. The blocks that the write has already taken count as
   the writer's. The reason is always `:out_of_space`. Only `write`, `cancel` and `end_query` stop a query.
 - **No panics or hangs,** apart from those in the next section. Every loop ends, and every index is
-  in range.
+  in range. test/any_calls.stet proves the claim about panics as an importer makes it, for any
+  sequence of calls.
 
 The proofs take Stet's own libraries as correct, and don't cover running out of memory. To read them,
 start with stream.stet, which says what a file is. The claims on the calls in scratch.stet are written
@@ -362,7 +412,7 @@ alone, make them all under one fake, or give each fake its own seed, as in `Fake
 `FileSystem.new` panics if the block size or count is less than 1, and `create` if the number of readers
 is negative. So check those first if they come from a setting.
 
-`stet add` reports one call of `panic`, in counter.stet. It's reached if a count passes 2^56: the
+`stet add` reports one call of `panic`, in `counter.next`. It's reached if a count passes 2^56: the
 queries started, the blocks that a reader has passed, the blocks that a file has recycled, the marks
 that have been set in a file, the readers that a file has had, the files that a query has made, or the
 readers and marks that are in one block.
@@ -378,7 +428,8 @@ readers and marks that are in one block.
 - They share a file system between cores, and end the queries of jobs that crash.
 - test/large.stet runs and times the package with a million marks, readers or blocks.
 - test/readme.sh checks that the examples above print what's shown.
-- slow/importer.sh checks that a program which adds the package can be released.
+- slow/importer.sh checks that a program which adds the package can be released, with its claims
+  that it never panics.
 
 ## Change the package
 

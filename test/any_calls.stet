@@ -1,6 +1,5 @@
-// An importer's claims that it never panics, whichever calls it makes on its own handles.
-// `stet prove` proves them, and slow/importer.sh releases them in an importer. A new call goes
-// here.
+// An importer's claims that it never panics, whichever calls it makes on its own handles. Each
+// public call belongs here. `stet prove` proves the claims, and slow/importer.sh releases them.
 
 import scratch { File, FileSystem, Mark, Positive, Query, Reader }
 
