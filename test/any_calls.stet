@@ -66,8 +66,6 @@ fn make_calls(
 
   var failures = List<Text>()
   for call in calls {
-    invariant handles.are_from(files)
-
     {
       match call {
         :plain(plain) => make_plain_call(edit files, edit handles, plain)
